@@ -1,0 +1,21 @@
+# Notes
+
+## Open questions
+SPEC.md is a short brief, and leaves these open. Each has the answer that the program gives today.
+
+- **Is a bid "the next valid bid" if a winner is part of it?** No. The price is set by the best bid that the other buyers could make without the winners, so nobody is run up by their own money. Growers pay for that: if A and B win together, neither A's bid alone nor a split of A and C raises the price.
+- **Can a lot with a part-filled pallet be split?** No, since someone's share wouldn't be whole pallets. It can still be sold whole.
+- **Does a split fix each partner's proportion?** No. It names the partners, and the pallets are dealt to them in turn, as far as their limits allow.
+- **Do partners have to split?** No. Each also bids alone, and a lot is only divided when the split bids more than any single instruction does.
+- **Who wins a tie?** A single instruction beats a split, and otherwise the one listed first wins. It pays the tied price, since a cent more would break its limit.
+- **Is an order for eighty sacks all or nothing?** No. It buys up to eighty, and is reported as unfilled if it gets fewer.
+
+## Rules that must always hold
+1. No lot sells below its reserve.
+2. Nobody pays more a kilo, gets more sacks or lots, or spends more than they allowed, on one instruction or over all of theirs.
+3. Nobody gets tea that they didn't ask for.
+4. The highest bid wins, and a lot stays unsold only if nobody, alone or in an agreed split, can take it at its reserve.
+5. A winner pays only what's needed to meet the reserve and beat the next valid bid.
+6. The sacks in a sold lot add up exactly, and each share of a split lot is whole pallets.
+
+## Other rules

@@ -1,0 +1,150 @@
+// What goes into an auction: the catalog, and the papers that buyers leave in advance.
+import json { Json }
+import unicode
+
+pub type Usd = Decimal(2)
+pub type Money = Usd where it >= 0, "can't be negative"
+
+// Dollars for one kilogram.
+pub type Price = Usd where it >= 0.01, "must be at least 0.01"
+
+pub type Count = Int where it >= 1, "must be at least 1"
+pub type Name = Text where not it.is_blank(), "can't be blank"
+
+pub data Lot {
+  number: Count,
+  garden: Name,
+  grade: Name,
+  sacks: Count,
+  kg_per_sack: Count,
+  reserve: Price,
+}
+
+pub data Buyer {
+  name: Name,
+  spending_limit: Money? = none,  // This covers all of the buyer's instructions together.
+}
+
+pub type Gardens = List<Name> where it.size > 0, "can't be empty: leave it out for any garden"
+
+pub data Instruction {
+  id: Name,
+  buyer: Name,
+  grade: Name,
+  gardens: Gardens? = none,  // With none, any garden will do.
+  sacks: Count,
+  max_price: Price,
+  budget: Money,
+}
+
+// Whether the lot is tea of the kind that was asked for, whatever its size and price.
+pub fn Instruction.asks_for(self, lot: Lot) -> Bool {
+  if @grade != lot.grade { return false }
+  if @gardens is some(gardens) and not gardens.has(lot.garden) { return false }
+  true
+}
+
+// A sale as it was written down. Lots are in selling order, and instructions in order of arrival.
+pub data Papers { lots: List<Lot>, buyers: List<Buyer>, instructions: List<Instruction> }
+
+pub Papers is Json
+
+pub type Mistake =
+  | repeated_lot(number: Int)
+  | repeated_buyer(name: Text)
+  | repeated_instruction(id: Text)
+  | unknown_buyer(instruction: Text, name: Text)
+  | two_spellings(first: Text, second: Text)
+
+pub Mistake is Shown {
+  fn text(self) -> Text {
+    match self {
+      :repeated_lot(number) => "lot {number} is in the catalog twice"
+      :repeated_buyer(name) => "buyer \"{name}\" is listed twice"
+      :repeated_instruction(id) => "two instructions have the id \"{id}\""
+      :unknown_buyer(id, name) =>
+        "instruction \"{id}\" is from \"{name}\", who isn't a listed buyer"
+      :two_spellings(first, second) => "\"{first}\" is also spelled \"{second}\""
+    }
+  }
+}
+
+// Papers that agree with one another. From here on, a buyer or an instruction is known by its
+// position in these lists.
+pub type Sale {
+  pub readonly lots: List<Lot>,
+  pub readonly buyers: List<Buyer>,
+  pub readonly instructions: List<Instruction>,
+  pub readonly buyer_of: List<Size>,  // The buyer who left each instruction.
+}
+  claim @buyer_of.size == @instructions.size
+  claim every buyer in @buyer_of { buyer < @buyers.size }
+
+pub fn Sale.new(papers: Papers) -> Sale fails Mistake {
+  claim if succeeds {
+    result.lots == papers.lots
+      and result.buyers == papers.buyers
+      and result.instructions == papers.instructions
+  }
+
+  Papers { lots, buyers, instructions } = papers
+  check_repeats(papers)
+  check_spellings(buyers.map(buyer => buyer.name))
+  check_spellings(lots.map(lot => lot.grade) + instructions.map(each => each.grade))
+  check_spellings(garden_names(papers))
+
+  Sale { lots, buyers, instructions, buyer_of: find_buyers(buyers, instructions) }
+}
+
+// Unknown fields are refused, since a misspelled limit would otherwise be no limit.
+pub fn Sale.from_json(source: [u8]) -> Sale { Sale.new(json.decode_strict<Papers>(source)) }
+
+fn check_repeats(papers: Papers) fails Mistake {
+  var numbers = Set<Int>(), names = Set<Text>(), ids = Set<Text>()
+  for lot in papers.lots {
+    if not numbers.add(lot.number) { fail :repeated_lot(lot.number) }
+  }
+
+  for buyer in papers.buyers {
+    if not names.add(buyer.name) { fail :repeated_buyer(buyer.name) }
+  }
+
+  for instruction in papers.instructions {
+    if not ids.add(instruction.id) { fail :repeated_instruction(instruction.id) }
+  }
+}
+
+fn garden_names(papers: Papers) -> List<Name> {
+  var names: List<Name> = papers.lots.map(lot => lot.garden)
+  for instruction in papers.instructions {
+    if instruction.gardens is some(gardens) { names.extend(gardens) }
+  }
+
+  names
+}
+
+// Names are compared exactly, so an order for "pf1" would silently miss every lot of "PF1".
+fn check_spellings(names: [Name]) fails Mistake {
+  var spellings = Map<Text, Text>()
+  for name in names {
+    first = spellings.get_or_insert(unicode.name_key(name), name)
+    if first != name { fail :two_spellings(first, name) }
+  }
+}
+
+fn find_buyers(buyers: [Buyer], instructions: [Instruction]) -> List<Size> fails Mistake {
+  claim if succeeds {
+    result.size == instructions.size and every at, buyer in result {
+      buyer < buyers.size and buyers[buyer].name == instructions[at].buyer
+    }
+  }
+
+  var found = List<Size>()
+  for instruction in instructions {
+    position = buyers.find_where(buyer => buyer.name == instruction.buyer)
+      else fail :unknown_buyer(instruction.id, instruction.buyer)
+    found.push(position)
+  }
+
+  found
+}

@@ -1,0 +1,65 @@
+import ./samples { lot, order, papers }
+
+test "an instruction asks for its grade, from any of its gardens" {
+  anywhere = order("A1", 3.00)
+  choosy = Instruction { ..anywhere, gardens: ["Milima", "Kangaita"] }
+  elsewhere = Lot { ..lot(1), garden: "Gitugi" }
+  expect anywhere.asks_for(elsewhere) and choosy.asks_for(lot(1))
+  expect not choosy.asks_for(elsewhere)
+  expect not anywhere.asks_for(Lot { ..lot(1), grade: "BP1" })
+}
+
+test "each instruction is traced to its buyer" {
+  expect Sale.new(papers([], [order("C1", 3.00), order("A1", 3.00)])).buyer_of == [2, 0]
+  expect Sale.new(papers([], [order("Z1", 3.00)])) fails :unknown_buyer("Z1", "Z")
+}
+
+test "nothing may be listed twice" {
+  expect Sale.new(papers([lot(7), lot(8), lot(7)], [])) fails :repeated_lot(7)
+  expect Sale.new(papers([], [order("A1", 3.00), order("A1", 2.00)])) fails :repeated_instruction(
+    "A1"
+  )
+
+  var twice = papers([], [])
+  twice.buyers.push(Buyer { name: "B" })
+  expect Sale.new(twice) fails :repeated_buyer("B")
+}
+
+test "a grade, a garden or a buyer has one spelling" {
+  grade = Instruction { ..order("A1", 3.00), grade: "pf1" }
+  expect Sale.new(papers([lot(1)], [grade])) fails :two_spellings("PF1", "pf1")
+
+  garden = Instruction { ..order("A1", 3.00), gardens: ["Kangaita "] }
+  expect Sale.new(papers([lot(1)], [garden])) fails :two_spellings("Kangaita", "Kangaita ")
+
+  var twice = papers([], [])
+  twice.buyers.push(Buyer { name: "b" })
+  expect Sale.new(twice) fails :two_spellings("B", "b")
+}
+
+const written = `{"lots": [{"number": 1, "garden": "Kangaita", "grade": "PF1", "sacks": 40, `
+  + `"kg_per_sack": 50, "reserve": 2.00}], "buyers": [{"name": "A", "spending_limit": 9000}], `
+  + `"instructions": [{"id": "A1", "buyer": "A", "grade": "PF1", "gardens": ["Milima"], `
+  + `"sacks": 80, "max_price": 3.10, "budget": 5000}]}`
+
+test "a sale is read from JSON" {
+  sale = Sale.from_json(written)
+  expect sale.lots == [lot(1)]
+  expect sale.buyers == [Buyer { name: "A", spending_limit: 9000 }]
+  expect sale.instructions == [Instruction { ..order("A1", 3.10, 80, 5000), gardens: ["Milima"] }]
+}
+
+test "a value that makes no sense is refused as it's read" {
+  (good, bad) = each(
+    ("40", "0"),
+    ("50,", "50.5,"),
+    ("2.00", "0"),
+    ("3.10", "3.105"),
+    ("5000", "-1"),
+    ("5000", "1e30"),
+    (`"A1"`, `" "`),
+    (`["Milima"]`, "[]"),
+    ("spending_limit", "spend_limit"),
+  )
+  expect Sale.from_json(written.replace(good, bad)) fails json.Error { .. }
+}

@@ -1,0 +1,22 @@
+// Short ways to write papers in tests.
+import ./sale { Buyer, Count, Instruction, Lot, Money, Name, Papers, Price }
+
+// A sack weighs 50 kg, so 40 sacks at $2.00 cost $4,000.
+pub fn lot(number: Count, sacks: Count = 40, reserve: Price = 2.00) -> Lot {
+  Lot { number, garden: "Kangaita", grade: "PF1", sacks, kg_per_sack: 50, reserve }
+}
+
+// The buyer is the id's first letter, so A1 and A2 are both from A.
+pub fn order(
+  id: Name,
+  max_price: Price,
+  sacks: Count = 40,
+  budget: Money = 1_000_000,
+) -> Instruction {
+  Instruction { id, buyer: id.first_bytes(1), grade: "PF1", sacks, max_price, budget }
+}
+
+// The buyers are A to D, and have no spending limits.
+pub fn papers(lots: [Lot], instructions: [Instruction]) -> Papers {
+  Papers { lots, buyers: ["A", "B", "C", "D"].map(name => Buyer { name }), instructions }
+}

@@ -5,6 +5,8 @@ import ./sale { Lot, Money, Sale }
 // What an instruction hasn't used yet.
 pub data Balance { sacks: Amount, budget: Money }
 
+pub fn Balance.is_filled(self) -> Bool { @sacks == 0 }
+
 pub data Outcome {
   verdicts: List<Verdict>,  // One for each lot, in the catalog's order.
   balances: List<Balance>,  // One for each instruction.

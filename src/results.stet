@@ -1,0 +1,64 @@
+// An auction's results, in the names that people know: who bought what, and what was left over.
+import ./auction { Balance }
+import ./bidding { Share }
+import ./sale { Instruction, Lot, Money, Price, Sale }
+
+pub data Results { sold: List<Sold>, unsold: List<Unsold>, unfilled: List<Unfilled> }
+
+pub data Sold { lot: Lot, price: Price, purchases: List<Purchase> }
+pub data Purchase { buyer: Text, instruction: Text, sacks: Int, cost: Money }
+
+// The best bid is none if nobody bid for all of the lot.
+pub data Unsold { lot: Lot, best_bid: Price? }
+
+pub data Unfilled {
+  instruction: Text,
+  buyer: Text,
+  sacks_wanted: Int,
+  sacks_bought: Int,
+  budget_left: Money,
+}
+
+// Runs the auction.
+pub fn Results.of(sale: Sale) -> Results {
+  outcome = auction.run(sale)
+  var results = Results { sold: [], unsold: [], unfilled: [] }
+  for at, lot in sale.lots {
+    match outcome.verdicts[at] {
+      :sold(price, shares) => {
+        purchases = shares.map(share => purchase(sale, share))
+        results.sold.push(Sold { lot, price, purchases })
+      }
+      :below_reserve(best_bid) => results.unsold.push(Unsold { lot, best_bid })
+      :no_bid => results.unsold.push(Unsold { lot, best_bid: none })
+    }
+  }
+
+  for at, balance in outcome.balances {
+    if not balance.is_filled() {
+      results.unfilled.push(unfilled(sale.instructions[at], balance))
+    }
+  }
+
+  results
+}
+
+fn purchase(sale: Sale, share: Share) -> Purchase {
+  instruction = sale.instructions[share.instruction]
+  Purchase {
+    buyer: instruction.buyer,
+    instruction: instruction.id,
+    sacks: share.sacks,
+    cost: share.cost,
+  }
+}
+
+fn unfilled(instruction: Instruction, balance: Balance) -> Unfilled {
+  Unfilled {
+    instruction: instruction.id,
+    buyer: instruction.buyer,
+    sacks_wanted: instruction.sacks,
+    sacks_bought: instruction.sacks - balance.sacks,
+    budget_left: balance.budget,
+  }
+}

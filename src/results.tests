@@ -1,0 +1,25 @@
+import ./samples { lot, order, papers }
+
+test "the results name the buyers, the unsold lots and the unfilled instructions" {
+  lots = [lot(11), lot(12, reserve: 2.60), lot(13, sacks: 200), lot(14)]
+  orders = [order("C1", 2.50, sacks: 100, budget: 10_000), order("A1", 3.00)]
+  results = Results.of(Sale.new(papers(lots, orders)))
+
+  first = Purchase { buyer: "A", instruction: "A1", sacks: 40, cost: 5020 }
+  second = Purchase { buyer: "C", instruction: "C1", sacks: 40, cost: 4000 }
+  expect results.sold == [
+    Sold { lot: lots[0], price: 2.51, purchases: [first] },
+    Sold { lot: lots[3], price: 2.00, purchases: [second] },
+  ]
+  expect results.unsold
+    == [Unsold { lot: lots[1], best_bid: 2.50 }, Unsold { lot: lots[2], best_bid: none }]
+  expect results.unfilled == [
+    Unfilled {
+      instruction: "C1",
+      buyer: "C",
+      sacks_wanted: 100,
+      sacks_bought: 40,
+      budget_left: 6000,
+    },
+  ]
+}

@@ -1,6 +1,6 @@
 // Takes the catalog in order, and carries what each buyer has left from one lot to the next.
-import ./bidding { Amount, Bidder, Share, Verdict }
-import ./sale { Lot, Money, Sale }
+import ./bidding { Bidder, Share, Verdict }
+import ./sale { Amount, Lot, Money, Sale }
 
 // What an instruction hasn't used yet.
 pub data Balance { sacks: Amount, budget: Money }

@@ -1,10 +1,8 @@
 // Sells one lot: finds the highest bid, and the price that it has to pay.
-import ./sale { Count, Lot, Money, Price, Usd }
+import ./sale { Amount, Count, Lot, Money, Price, Usd }
 
 // What one instruction may still commit to the lot on offer. It has no sacks if it doesn't want it.
 pub data Bidder { buyer: Size, max_price: Price, sacks: Amount, money: Money }
-
-pub type Amount = Int where it >= 0
 
 // The part of a lot that went to one instruction.
 pub data Share { instruction: Size, sacks: Count, cost: Money }

@@ -8,6 +8,7 @@ pub type Money = Usd where it >= 0, "can't be negative"
 // Dollars for one kilogram.
 pub type Price = Usd where it >= 0.01, "must be at least 0.01"
 
+pub type Amount = Int where it >= 0
 pub type Count = Int where it >= 1, "must be at least 1"
 pub type Name = Text where not it.is_blank(), "can't be blank"
 

@@ -18,7 +18,13 @@ pub data Lot {
   grade: Name,
   sacks: Count,
   kg_per_sack: Count,
+  sacks_per_pallet: Count = 20,
   reserve: Price,
+}
+
+// Returns none if a pallet is only partly filled, since such a lot can't be split.
+pub fn Lot.whole_pallets(self) -> Count? {
+  if @sacks % @sacks_per_pallet == 0 { @sacks / @sacks_per_pallet } else { none }
 }
 
 pub data Buyer {
@@ -45,8 +51,16 @@ pub fn Instruction.asks_for(self, lot: Lot) -> Bool {
   true
 }
 
+// The ids of instructions whose buyers have agreed to divide lots.
+pub type Split = List<Name> where it.size >= 2, "needs at least two instructions"
+
 // A sale as it was written down. Lots are in selling order, and instructions in order of arrival.
-pub data Papers { lots: List<Lot>, buyers: List<Buyer>, instructions: List<Instruction> }
+pub data Papers {
+  lots: List<Lot>,
+  buyers: List<Buyer>,
+  instructions: List<Instruction>,
+  splits: List<Split> = [],
+}
 
 pub Papers is Json
 
@@ -56,6 +70,9 @@ pub type Mistake =
   | repeated_instruction(id: Text)
   | unknown_buyer(instruction: Text, name: Text)
   | two_spellings(first: Text, second: Text)
+  | unknown_partner(id: Text)
+  | same_buyer(first: Text, second: Text)
+  | different_grades(first: Text, second: Text)
 
 pub Mistake is Shown {
   fn text(self) -> Text {
@@ -66,6 +83,11 @@ pub Mistake is Shown {
       :unknown_buyer(id, name) =>
         "instruction \"{id}\" is from \"{name}\", who isn't a listed buyer"
       :two_spellings(first, second) => "\"{first}\" is also spelled \"{second}\""
+      :unknown_partner(id) => "a split names \"{id}\", which isn't an instruction"
+      :same_buyer(first, second) =>
+        "\"{first}\" and \"{second}\" can't split: they're from one buyer"
+      :different_grades(first, second) =>
+        "\"{first}\" and \"{second}\" can't split: their grades differ"
     }
   }
 }
@@ -76,7 +98,8 @@ pub type Sale {
   pub readonly lots: List<Lot>,
   pub readonly buyers: List<Buyer>,
   pub readonly instructions: List<Instruction>,
-  pub readonly buyer_of: List<Size>,  // The buyer who left each instruction.
+  pub readonly buyer_of: List<Size>,      // The buyer who left each instruction.
+  pub readonly splits: List<List<Size>>,  // The instructions in each split.
 }
   claim @buyer_of.size == @instructions.size
   claim every buyer in @buyer_of { buyer < @buyers.size }
@@ -88,13 +111,17 @@ pub fn Sale.new(papers: Papers) -> Sale fails Mistake {
       and result.instructions == papers.instructions
   }
 
-  Papers { lots, buyers, instructions } = papers
+  Papers { lots, buyers, instructions, .. } = papers
   check_repeats(papers)
   check_spellings(buyers.map(buyer => buyer.name))
   check_spellings(lots.map(lot => lot.grade) + instructions.map(each => each.grade))
   check_spellings(garden_names(papers))
 
-  Sale { lots, buyers, instructions, buyer_of: find_buyers(buyers, instructions) }
+  buyer_of = find_buyers(buyers, instructions)
+  var splits = List<List<Size>>()
+  for split in papers.splits { splits.push(find_partners(instructions, split)) }
+
+  Sale { lots, buyers, instructions, buyer_of, splits }
 }
 
 // Unknown fields are refused, since a misspelled limit would otherwise be no limit.
@@ -148,4 +175,21 @@ fn find_buyers(buyers: [Buyer], instructions: [Instruction]) -> List<Size> fails
   }
 
   found
+}
+
+fn find_partners(instructions: [Instruction], ids: [Name]) -> List<Size> fails Mistake {
+  var partners = List<Size>()
+  for id in ids {
+    position = instructions.find_where(each => each.id == id) else fail :unknown_partner(id)
+    joining = instructions[position]
+    for partner in partners {
+      earlier = instructions[partner]
+      if earlier.buyer == joining.buyer { fail :same_buyer(earlier.id, id) }
+      if earlier.grade != joining.grade { fail :different_grades(earlier.id, id) }
+    }
+
+    partners.push(position)
+  }
+
+  partners
 }

@@ -37,6 +37,21 @@ test "a grade, a garden or a buyer has one spelling" {
   expect Sale.new(twice) fails :two_spellings("B", "b")
 }
 
+test "only a lot of full pallets has a count of them" {
+  expect lot(1, 60).whole_pallets() == 3
+  expect lot(1, each(10, 61)).whole_pallets() is none
+}
+
+test "a split joins different buyers' instructions for one grade" {
+  dust = Instruction { ..order("C1", 3.00), grade: "D1" }
+  orders = [order("A1", 3.00), order("A2", 3.00), order("B1", 3.00), dust]
+  expect Sale.new(papers([], orders, [["B1", "A2"]])).splits == [[2, 1]]
+  expect Sale.new(papers([], orders, [["B1", "A3"]])) fails :unknown_partner("A3")
+  expect Sale.new(papers([], orders, [["B1", "B1"]])) fails :same_buyer("B1", "B1")
+  expect Sale.new(papers([], orders, [["A1", "B1", "A2"]])) fails :same_buyer("A1", "A2")
+  expect Sale.new(papers([], orders, [["A1", "C1"]])) fails :different_grades("A1", "C1")
+}
+
 const written = `{"lots": [{"number": 1, "garden": "Kangaita", "grade": "PF1", "sacks": 40, `
   + `"kg_per_sack": 50, "reserve": 2.00}], "buyers": [{"name": "A", "spending_limit": 9000}], `
   + `"instructions": [{"id": "A1", "buyer": "A", "grade": "PF1", "gardens": ["Milima"], `

@@ -1,5 +1,5 @@
 // Short ways to write papers in tests.
-import ./sale { Buyer, Count, Instruction, Lot, Money, Name, Papers, Price }
+import ./sale { Buyer, Count, Instruction, Lot, Money, Name, Papers, Price, Split }
 
 // A sack weighs 50 kg, so 40 sacks at $2.00 cost $4,000.
 pub fn lot(number: Count, sacks: Count = 40, reserve: Price = 2.00) -> Lot {
@@ -17,6 +17,6 @@ pub fn order(
 }
 
 // The buyers are A to D, and have no spending limits.
-pub fn papers(lots: [Lot], instructions: [Instruction]) -> Papers {
-  Papers { lots, buyers: ["A", "B", "C", "D"].map(name => Buyer { name }), instructions }
+pub fn papers(lots: [Lot], instructions: [Instruction], splits: [Split] = []) -> Papers {
+  Papers { lots, buyers: ["A", "B", "C", "D"].map(name => Buyer { name }), instructions, splits }
 }

@@ -19,3 +19,6 @@ SPEC.md is a short brief, and leaves these open. Each has the answer that the pr
 6. The sacks in a sold lot add up exactly, and each share of a split lot is whole pallets.
 
 ## Other rules
+- A split carries on without partners who are filled, priced out or don't want the lot, as long as the rest can take all of it.
+- Pallets are dealt by what each partner could take at the split's bid, even if the lot then sells for less.
+- Partners who get no pallet count as rivals, so their bid, alone or together, can set the price.

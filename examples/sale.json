@@ -20,5 +20,6 @@
     {"id": "pwani-1", "buyer": "Pwani Blends", "grade": "BP1", "sacks": 40, "max_price": 2.40, "budget": 6000},
     {"id": "baraka-2", "buyer": "Baraka Teas", "grade": "BP1", "sacks": 100, "max_price": 2.25, "budget": 14000},
     {"id": "pwani-2", "buyer": "Pwani Blends", "grade": "PD", "sacks": 60, "max_price": 2.75, "budget": 12000}
-  ]
+  ],
+  "splits": [["nile-2", "pwani-1"]]
 }

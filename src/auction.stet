@@ -51,7 +51,7 @@ pub fn run(sale: Sale) -> Outcome {
   var ledger = Ledger.new(sale), verdicts = List<Verdict>()
   for lot in sale.lots {
     bidders = List.filled_by(sale.instructions.size, at => ledger.bidder(sale, at, lot))
-    verdict = bidding.sell(lot, bidders)
+    verdict = bidding.sell(lot, bidders, sale.splits)
     for share in verdict.shares() { ledger.charge(sale, share) }
     verdicts.push(verdict)
   }

@@ -1,4 +1,4 @@
-import ./sale { Instruction, Papers }
+import ./sale { Instruction, Papers, Price }
 import ./samples { lot, order, papers }
 
 // Describes how each lot ended, as in "2.51 A1:40, no bid".
@@ -54,4 +54,64 @@ test "lots sell in the catalog's order, whatever their numbers" {
 test "a sale may have no lots or no instructions" {
   expect story(papers([], [order("A1", 3.00)])) == ""
   expect story(papers([lot(1)], [])) == "no bid"
+}
+
+test "partners divide a lot that neither could take alone" {
+  orders = [order("A1", 3.00, sacks: 79), order("B1", 2.80, sacks: 60)]
+  expect story(papers([lot(1, 100)], orders)) == "no bid"
+  expect story(papers([lot(1, 100)], orders, [["A1", "B1"]])) == "2.00 A1:60 B1:40"
+  expect story(papers([lot(1, 100)], orders, [["B1", "A1"]])) == "2.00 B1:60 A1:40"
+}
+
+test "a lot is only divided in whole pallets" {
+  orders = [order("A1", 3.00, sacks: 30), order("B1", 3.00, sacks: 30)]
+  lots = [lot(1, 50), lot(2, 60), Lot { ..lot(3, 60), sacks_per_pallet: 10 }]
+  expect story(papers(lots, orders, [["A1", "B1"]])) == "no bid, no bid, 2.00 A1:30 B1:30"
+}
+
+test "a split bids as high as the partner it can't do without" {
+  (rival, expected): (Price, Str) =
+    each((2.79, "2.80 A1:20 B1:20"), (2.80, "2.80 C1:40"), (3.50, "2.81 C1:40"))
+  orders = [order("A1", 3.00, sacks: 20), order("B1", 2.80, sacks: 20), order("C1", rival)]
+  expect story(papers([lot(1)], orders, [["A1", "B1"]])) == expected
+}
+
+test "partners who are short of money outbid a rival together, and don't bid against each other" {
+  orders = [order("A1", 3.00, budget: 5000), order("B1", 3.00, budget: 2900), order("C1", 2.20)]
+  expect story(papers([lot(1)], orders, [["A1", "B1"]])) == "2.21 A1:20 B1:20"
+}
+
+test "one partner's money never pays for another's pallet" {
+  orders = [order("A1", 3.00, sacks: 20), order("B1", 3.00, budget: 1999.99)]
+  expect story(papers([lot(1)], orders, [["A1", "B1"]])) == "only 1.99"
+}
+
+test "a split carries on without a partner who is filled" {
+  orders = [
+    order("A1", 3.00, sacks: 20),
+    order("B1", 3.00, sacks: 60),
+    order("C1", 3.00, sacks: 40),
+  ]
+  expect story(papers([lot(1, 80), lot(2)], orders, [["A1", "B1", "C1"]]))
+    == "2.00 A1:20 B1:40 C1:20, 2.00 B1:20 C1:20"
+}
+
+test "a partner who didn't ask for the garden gets none of it" {
+  choosy = Instruction { ..order("B1", 3.00, sacks: 20), gardens: ["Milima"] }
+  expect story(papers([lot(1)], [order("A1", 3.00, sacks: 20), choosy], [["A1", "B1"]])) == "no bid"
+}
+
+test "a split that needs the winner doesn't raise the price" {
+  orders = [order("A1", 3.00), order("B1", 2.90, sacks: 20)]
+  expect story(papers([lot(1)], orders, [["A1", "B1"]])) == "2.00 A1:40"
+}
+
+test "partners who get no pallet are rivals" {
+  orders = [
+    order("A1", 3.00, 20),
+    order("B1", 3.00, 20),
+    order("C1", 2.60, 20),
+    order("D1", 2.50, 20),
+  ]
+  expect story(papers([lot(1)], orders, [["D1", "C1", "B1", "A1"]])) == "2.51 B1:20 A1:20"
 }

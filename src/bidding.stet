@@ -1,4 +1,5 @@
 // Sells one lot: finds the highest bid, and the price that it has to pay.
+import ./pallets
 import ./sale { Amount, Count, Lot, Money, Price, Usd }
 
 // What one instruction may still commit to the lot on offer. It has no sacks if it doesn't want it.
@@ -13,8 +14,11 @@ pub fn Verdict.shares(self) -> [Share] {
   if self is :sold(_, shares) { shares } else { [] }
 }
 
-// The most that an instruction would pay a kilo for the whole lot.
-data Bid { price: Price, instruction: Size }
+// Who makes a bid: one of the sale's instructions, or one of its splits.
+type Party = alone(instruction: Size) | partners(split: Size)
+
+// The most that a party would pay a kilo for the whole lot.
+data Bid { price: Price, party: Party }
 
 pub spec fn Bidder.can_buy(self, lot: Lot, sacks: Int, cents: Int) -> Bool {
   sacks <= @sacks and cents <= @max_price.units and sacks * lot.kg_per_sack * cents <= @money.units
@@ -33,12 +37,42 @@ fn Bidder.top_price(self, lot: Lot) -> Price? {
   Price.of(min(@max_price, Usd.units(@money.units / lot.kg_per_sack / lot.sacks)))
 }
 
-// The earliest instruction wins a tie.
-fn best_bid(lot: Lot, bidders: [Bidder]) -> Bid? {
+fn Bidder.pallets_at(self, lot: Lot, price: Price) -> Amount {
+  if price > @max_price or @sacks < lot.sacks_per_pallet { return 0 }
+  min(@sacks, @money.units / price.units / lot.kg_per_sack) / lot.sacks_per_pallet
+}
+
+// Whether the partners can take every pallet between them at this price.
+fn can_share(lot: Lot, bidders: [Bidder], partners: [Size], price: Price) -> Bool {
+  count = lot.whole_pallets() else return false
+  partners.sum(partner => i128(bidders[partner].pallets_at(lot, price))) >= count
+}
+
+// Nobody can take more pallets at a higher price, so a binary search finds the partners' limit.
+fn top_shared_price(lot: Lot, bidders: [Bidder], partners: [Size]) -> Price? {
+  if not can_share(lot, bidders, partners, 0.01) { return none }
+
+  var low: Price = 0.01, high: Price = 0.01
+  for partner in partners { high = max(high, bidders[partner].max_price) }
+  while low < high {
+    middle: Price = high - (high - low).div(2, :down)
+    if can_share(lot, bidders, partners, middle) { low = middle } else { high = middle - 0.01 }
+  }
+
+  low
+}
+
+// A tie goes to the bid that's found first, so a lot isn't divided unless that raises the bid.
+fn best_bid(lot: Lot, bidders: [Bidder], splits: [List<Size>]) -> Bid? {
   var best: Bid? = none
   for instruction, bidder in bidders {
     price = bidder.top_price(lot) else continue
-    if beats(price, best) { best = Bid { price, instruction } }
+    if beats(price, best) { best = Bid { price, party: :alone(instruction) } }
+  }
+
+  for split, partners in splits {
+    price = top_shared_price(lot, bidders, partners) else continue
+    if beats(price, best) { best = Bid { price, party: :partners(split) } }
   }
 
   best
@@ -48,9 +82,32 @@ fn beats(price: Price, best: Bid?) -> Bool {
   if best is some(bid) { price > bid.price } else { true }
 }
 
-// A buyer's other instructions drop out too, so that nobody is run up by their own money.
-fn without_buyer(bidders: [Bidder], buyer: Size) -> List<Bidder> {
-  bidders.map(bidder => if bidder.buyer == buyer { Bidder { ..bidder, sacks: 0 } } else { bidder })
+// A share that hasn't been priced yet.
+data Portion { instruction: Size, sacks: Count }
+
+fn Portion.priced(self, lot: Lot, price: Price) -> Share {
+  Share { instruction: @instruction, sacks: @sacks, cost: price * lot.kg_per_sack * @sacks }
+}
+
+fn divide(lot: Lot, bidders: [Bidder], partners: [Size], price: Price) -> List<Portion> {
+  room: List<Amount> = partners.map(partner => bidders[partner].pallets_at(lot, price))
+  dealt = pallets.deal(lot.sacks / lot.sacks_per_pallet, room)
+  var portions = List<Portion>()
+  for at, count in dealt {
+    if count > 0 {
+      portions.push(Portion { instruction: partners[at], sacks: count * lot.sacks_per_pallet })
+    }
+  }
+
+  portions
+}
+
+// The winners' other instructions drop out too, so that nobody is run up by their own money.
+fn without_winners(bidders: [Bidder], winners: [Portion]) -> List<Bidder> {
+  bidders.map(bidder => {
+    has_won = winners.any(winner => bidders[winner.instruction].buyer == bidder.buyer)
+    if has_won { Bidder { ..bidder, sacks: 0 } } else { bidder }
+  })
 }
 
 fn hammer_price(reserve: Price, top: Price, next: Price?) -> Price {
@@ -59,12 +116,17 @@ fn hammer_price(reserve: Price, top: Price, next: Price?) -> Price {
 }
 
 // There's a bidder for each of the sale's instructions, in the same order.
-pub fn sell(lot: Lot, bidders: [Bidder]) -> Verdict {
-  winner = best_bid(lot, bidders) else return :no_bid
-  if winner.price < lot.reserve { return :below_reserve(winner.price) }
+pub fn sell(lot: Lot, bidders: [Bidder], splits: [List<Size>] = []) -> Verdict {
+  top = best_bid(lot, bidders, splits) else return :no_bid
+  if top.price < lot.reserve { return :below_reserve(top.price) }
 
-  next = best_bid(lot, without_buyer(bidders, bidders[winner.instruction].buyer))
-  price = hammer_price(lot.reserve, winner.price, next?.price)
-  cost = price * lot.kg_per_sack * lot.sacks
-  :sold(price, [Share { instruction: winner.instruction, sacks: lot.sacks, cost }])
+  // Pallets are dealt at the bid and not at the hammer price, which depends on who gets them.
+  winners: List<Portion> = match top.party {
+    :alone(instruction) => [Portion { instruction, sacks: lot.sacks }]
+    :partners(split) => divide(lot, bidders, splits[split], top.price)
+  }
+
+  next = best_bid(lot, without_winners(bidders, winners), splits)
+  price = hammer_price(lot.reserve, top.price, next?.price)
+  :sold(price, winners.map(winner => winner.priced(lot, price)))
 }

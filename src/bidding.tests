@@ -50,3 +50,11 @@ test "the largest numbers don't overflow" {
   expect sell(Lot { ..lot(1, 1), kg_per_sack: 1 }, rich)
     == :sold(fortune, [Share { instruction: 0, sacks: 1, cost: fortune }])
 }
+
+test "the largest lot can be split" {
+  most = Int.max_value()
+  fortune = Usd.units(most)
+  huge = Lot { ..lot(1, most, reserve: 0.01), kg_per_sack: 1, sacks_per_pallet: 1 }
+  rich = [bidder(0, fortune, most - 1, fortune), bidder(1, fortune, most - 1, fortune)]
+  expect sell(huge, rich, [[0, 1]]).shares().map(share => share.sacks) == [most / 2 + 1, most / 2]
+}

@@ -22,3 +22,4 @@ SPEC.md is a short brief, and leaves these open. Each has the answer that the pr
 - A split carries on without partners who are filled, priced out or don't want the lot, as long as the rest can take all of it.
 - Pallets are dealt by what each partner could take at the split's bid, even if the lot then sells for less.
 - Partners who get no pallet count as rivals, so their bid, alone or together, can set the price.
+- A share of a split lot counts as one lot toward `max_lots`. An instruction that reaches `max_lots` is filled, however few sacks it got.

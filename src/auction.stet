@@ -2,10 +2,10 @@
 import ./bidding { Bidder, Share, Verdict }
 import ./sale { Amount, Lot, Money, Sale }
 
-// What an instruction hasn't used yet.
-pub data Balance { sacks: Amount, budget: Money }
+// What an instruction hasn't used yet. Lots are only counted if it limits them.
+pub data Balance { sacks: Amount, budget: Money, lots: Amount? }
 
-pub fn Balance.is_filled(self) -> Bool { @sacks == 0 }
+pub fn Balance.is_filled(self) -> Bool { @sacks == 0 or @lots == 0 }
 
 pub data Outcome {
   verdicts: List<Verdict>,  // One for each lot, in the catalog's order.
@@ -19,7 +19,11 @@ type Ledger {
 
 fn Ledger.new(sale: Sale) -> Ledger {
   Ledger {
-    balances: sale.instructions.map(each => Balance { sacks: each.sacks, budget: each.budget }),
+    balances: sale.instructions.map(each => Balance {
+      sacks: each.sacks,
+      budget: each.budget,
+      lots: each.max_lots,
+    }),
     allowances: sale.buyers.map(buyer => buyer.spending_limit),
   }
 }
@@ -31,7 +35,7 @@ fn Ledger.bidder(self, sale: Sale, at: Size, lot: Lot) -> Bidder {
   Bidder {
     buyer,
     max_price: instruction.max_price,
-    sacks: if instruction.asks_for(lot) { balance.sacks } else { 0 },
+    sacks: if not balance.is_filled() and instruction.asks_for(lot) { balance.sacks } else { 0 },
     money: if @allowances[buyer] is some(left) {
       min(left, balance.budget)
     } else {
@@ -44,6 +48,7 @@ fn Ledger.charge(edit self, sale: Sale, share: Share) {
   edit balance = @balances[share.instruction]
   balance.sacks -= share.sacks
   balance.budget -= share.cost
+  if edit balance.lots is some(left) { left -= 1 }
   if edit @allowances[sale.buyer_of[share.instruction]] is some(left) { left -= share.cost }
 }
 

@@ -115,3 +115,17 @@ test "partners who get no pallet are rivals" {
   ]
   expect story(papers([lot(1)], orders, [["D1", "C1", "B1", "A1"]])) == "2.51 B1:20 A1:20"
 }
+
+test "winning one alternative withdraws the bid for the others" {
+  either = Instruction { ..order("A1", 3.00, sacks: 80), lots: [2, 3, 4], max_lots: 1 }
+  lots = [lot(1), lot(2), lot(3), lot(4)]
+  expect story(papers(lots, [either])) == "no bid, 2.00 A1:40, no bid, no bid"
+  expect story(papers(lots, [either, order("B1", 3.50, sacks: 80)]))
+    == "2.00 B1:40, 3.01 B1:40, 2.00 A1:40, no bid"
+}
+
+test "a share of a split lot counts as one of the alternatives" {
+  either = Instruction { ..order("A1", 3.00, sacks: 60), max_lots: 1 }
+  written = papers([lot(1, 80), lot(2, 20)], [either, order("B1", 3.00)], [["A1", "B1"]])
+  expect story(written) == "2.00 A1:40 B1:40, no bid"
+}

@@ -23,3 +23,8 @@ test "the results name the buyers, the unsold lots and the unfilled instructions
     },
   ]
 }
+
+test "an instruction that got all the lots it allows is filled" {
+  either = Instruction { ..order("A1", 3.00), lots: [1, 2], max_lots: 1 }
+  expect Results.of(Sale.new(papers([lot(1, 20), lot(2, 40)], [either]))).unfilled.is_empty()
+}

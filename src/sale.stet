@@ -33,12 +33,15 @@ pub data Buyer {
 }
 
 pub type Gardens = List<Name> where it.size > 0, "can't be empty: leave it out for any garden"
+pub type LotNumbers = List<Count> where it.size > 0, "can't be empty: leave it out for any lot"
 
 pub data Instruction {
   id: Name,
   buyer: Name,
   grade: Name,
   gardens: Gardens? = none,  // With none, any garden will do.
+  lots: LotNumbers? = none,  // With none, any lot will do.
+  max_lots: Count? = none,   // A share of a split lot counts as one.
   sacks: Count,
   max_price: Price,
   budget: Money,
@@ -48,6 +51,7 @@ pub data Instruction {
 pub fn Instruction.asks_for(self, lot: Lot) -> Bool {
   if @grade != lot.grade { return false }
   if @gardens is some(gardens) and not gardens.has(lot.garden) { return false }
+  if @lots is some(numbers) and not numbers.has(lot.number) { return false }
   true
 }
 
@@ -69,6 +73,8 @@ pub type Mistake =
   | repeated_buyer(name: Text)
   | repeated_instruction(id: Text)
   | unknown_buyer(instruction: Text, name: Text)
+  | unknown_lot(instruction: Text, number: Int)
+  | unsuitable_lot(instruction: Text, number: Int)
   | two_spellings(first: Text, second: Text)
   | unknown_partner(id: Text)
   | same_buyer(first: Text, second: Text)
@@ -82,6 +88,10 @@ pub Mistake is Shown {
       :repeated_instruction(id) => "two instructions have the id \"{id}\""
       :unknown_buyer(id, name) =>
         "instruction \"{id}\" is from \"{name}\", who isn't a listed buyer"
+      :unknown_lot(id, number) =>
+        "instruction \"{id}\" names lot {number}, which isn't in the catalog"
+      :unsuitable_lot(id, number) =>
+        "instruction \"{id}\" names lot {number}, which is of another grade or garden"
       :two_spellings(first, second) => "\"{first}\" is also spelled \"{second}\""
       :unknown_partner(id) => "a split names \"{id}\", which isn't an instruction"
       :same_buyer(first, second) =>
@@ -116,6 +126,7 @@ pub fn Sale.new(papers: Papers) -> Sale fails Mistake {
   check_spellings(buyers.map(buyer => buyer.name))
   check_spellings(lots.map(lot => lot.grade) + instructions.map(each => each.grade))
   check_spellings(garden_names(papers))
+  check_named_lots(lots, instructions)
 
   buyer_of = find_buyers(buyers, instructions)
   var splits = List<List<Size>>()
@@ -157,6 +168,18 @@ fn check_spellings(names: [Name]) fails Mistake {
   for name in names {
     first = spellings.get_or_insert(unicode.name_key(name), name)
     if first != name { fail :two_spellings(first, name) }
+  }
+}
+
+// A mistyped number would otherwise lose the buyer a bid, and nobody would know why.
+fn check_named_lots(lots: [Lot], instructions: [Instruction]) fails Mistake {
+  catalog = Map.of(lots, lot => (lot.number, lot))
+  for instruction in instructions {
+    numbers = instruction.lots else continue
+    for number in numbers {
+      lot = catalog.get(number) else fail :unknown_lot(instruction.id, number)
+      if not instruction.asks_for(lot) { fail :unsuitable_lot(instruction.id, number) }
+    }
   }
 }
 

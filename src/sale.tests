@@ -37,6 +37,15 @@ test "a grade, a garden or a buyer has one spelling" {
   expect Sale.new(twice) fails :two_spellings("B", "b")
 }
 
+test "a named lot has to be in the catalog, and be the tea that's asked for" {
+  either = Instruction { ..order("A1", 3.00), lots: [1, 2] }
+  expect either.asks_for(lot(2)) and not either.asks_for(lot(3))
+  expect Sale.new(papers([lot(1)], [either])) fails :unknown_lot("A1", 2)
+
+  dust = Lot { ..lot(2), grade: "D1" }
+  expect Sale.new(papers([lot(1), dust], [either])) fails :unsuitable_lot("A1", 2)
+}
+
 test "only a lot of full pallets has a count of them" {
   expect lot(1, 60).whole_pallets() == 3
   expect lot(1, each(10, 61)).whole_pallets() is none

@@ -1,0 +1,187 @@
+// Compares the results with those of a slow auctioneer, who calls out every price in turn and adds
+// up the receipts afresh for each question. It uses the real types, but none of the real rules.
+import random
+import ./results { Purchase, Results, Sold, Unsold }
+import ./sale { Buyer, Instruction, Lot, Name, Papers, Sale, Usd }
+
+const highest_cents = 12
+
+type Auctioneer { papers: Papers, sold: List<Sold> = [], unsold: List<Unsold> = [] }
+
+// A hand that's raised for some of a lot.
+data Hand { order: Instruction, sacks: Int }
+
+fn Auctioneer.receipts(self) -> List<Purchase> { @sold.flat_map(sold => sold.purchases) }
+
+fn Auctioneer.would_take(self, order: Instruction, lot: Lot, sacks: Int, cents: Int) -> Bool {
+  own = @receipts().filter(receipt => receipt.instruction == order.id)
+  firms = @receipts().filter(receipt => receipt.buyer == order.buyer)
+  buyer = @papers.buyers.first_where(each => each.name == order.buyer) else panic("no such buyer")
+  cost = Usd.units(sacks * lot.kg_per_sack * cents)
+
+  if order.gardens is some(gardens) and not gardens.has(lot.garden) { return false }
+  if order.lots is some(numbers) and not numbers.has(lot.number) { return false }
+  if order.max_lots is some(most) and own.size >= most { return false }
+  if buyer.spending_limit is some(limit) and firms.sum(each => each.cost) + cost > limit {
+    return false
+  }
+
+  order.grade == lot.grade
+    and cents <= order.max_price.units
+    and own.sum(each => each.sacks) + sacks <= order.sacks
+    and own.sum(each => each.cost) + cost <= order.budget
+}
+
+// Offers the pallets one at a time. Returns no hands unless every sack is taken.
+fn Auctioneer.hand_round(self, partners: [Instruction], lot: Lot, cents: Int) -> List<Hand> {
+  var hands = partners.map(order => Hand { order, sacks: 0 }), left: Int = lot.sacks
+  for _ in 0..lot.sacks {
+    for edit hand in hands {
+      more = hand.sacks + lot.sacks_per_pallet
+      if left >= lot.sacks_per_pallet and @would_take(hand.order, lot, more, cents) {
+        hand.sacks = more
+        left -= lot.sacks_per_pallet
+      }
+    }
+  }
+
+  if left == 0 { hands.filter(hand => hand.sacks > 0) } else { [] }
+}
+
+fn Auctioneer.takers(self, room: [Instruction], lot: Lot, cents: Int) -> List<Hand> {
+  for order in room {
+    if @would_take(order, lot, lot.sacks, cents) { return [Hand { order, sacks: lot.sacks }] }
+  }
+
+  for ids in @papers.splits {
+    partners = ids.flat_map(id => room.filter(order => order.id == id))
+    hands = @hand_round(partners, lot, cents)
+    if not hands.is_empty() { return hands }
+  }
+
+  []
+}
+
+fn Auctioneer.offer(edit self, lot: Lot) {
+  for bid in reverse 1..=highest_cents {
+    winners = @takers(@papers.instructions, lot, bid)
+    if winners.is_empty() { continue }
+    if bid < lot.reserve.units {
+      return @unsold.push(Unsold { lot, best_bid: Usd.units(bid) })
+    }
+
+    // The price rises from the reserve until everyone else has dropped out.
+    others =
+      @papers.instructions.filter(order => winners.all(hand => hand.order.buyer != order.buyer))
+    var cents = lot.reserve.units
+    while cents < bid and not @takers(others, lot, cents).is_empty() { cents += 1 }
+
+    purchases = winners.map(hand => Purchase {
+      buyer: hand.order.buyer,
+      instruction: hand.order.id,
+      sacks: hand.sacks,
+      cost: Usd.units(hand.sacks * lot.kg_per_sack * cents),
+    })
+
+    return @sold.push(Sold { lot, price: Usd.units(cents), purchases })
+  }
+
+  @unsold.push(Unsold { lot, best_bid: none })
+}
+
+// The numbers are tiny, so that ties and exactly spent budgets are common.
+fn random_lot(edit rng: random.Rng, number: Int) -> Lot {
+  Lot {
+    number,
+    garden: "garden {rng.below(3)}",
+    grade: if rng.below(6) == 0 { "BP1" } else { "PF1" },
+    sacks: 1 + rng.below(8),
+    kg_per_sack: 1 + rng.below(3),
+    sacks_per_pallet: 1 + rng.below(2),
+    reserve: Usd.units(1 + rng.below(7)),
+  }
+}
+
+fn random_order(edit rng: random.Rng, id: Name, lots: [Lot], buyers: [Buyer]) -> Instruction {
+  liked = lots[rng.below(lots.size)]
+  var order = Instruction {
+    id,
+    buyer: buyers[rng.below(buyers.size)].name,
+    grade: liked.grade,
+    sacks: 1 + rng.below(12),
+    max_price: Usd.units(1 + rng.below(highest_cents)),
+    budget: Usd.units(rng.below(160)),
+  }
+
+  if rng.below(3) == 0 { order.gardens = [liked.garden, "garden {rng.below(3)}"] }
+  if rng.below(4) == 0 { order.max_lots = 1 + rng.below(2) }
+  if rng.below(5) == 0 {
+    alike = lots.filter(lot => lot.grade == liked.grade and lot.garden == liked.garden)
+    order.lots = alike.last_items(2).map(lot => lot.number)
+  }
+
+  order
+}
+
+fn random_papers(seed: u64) -> Papers {
+  var rng = random.new(seed), papers = Papers { lots: [], buyers: [], instructions: [] }
+  for number in 1..=1 + rng.below(8) { papers.lots.push(random_lot(edit rng, number)) }
+  for at in 0..5 {
+    var buyer = Buyer { name: "buyer {at}" }
+    if rng.below(2) == 0 { buyer.spending_limit = Usd.units(rng.below(160)) }
+    papers.buyers.push(buyer)
+  }
+
+  for at in 0..rng.below(10) {
+    papers.instructions.push(random_order(edit rng, "order {at}", papers.lots, papers.buyers))
+  }
+
+  for _ in 0..rng.below(4) {
+    var orders = papers.instructions.filter(order => order.grade == "PF1")
+    rng.shuffle(edit orders)
+    var buyers = Set<Text>(), ids = List<Name>()
+    for order in orders.first_items(2 + rng.below(4)) {
+      if buyers.add(order.buyer) { ids.push(order.id) }
+    }
+
+    if ids.size >= 2 { papers.splits.push(ids) }
+  }
+
+  papers
+}
+
+// Returns the results, once they've matched the auctioneer's.
+fn compare(seed: u64) -> Results {
+  papers = random_papers(seed)
+  var model = Auctioneer { papers }
+  for lot in papers.lots { model.offer(lot) }
+
+  results = Results.of(Sale.new(papers))
+  expect results.sold == model.sold
+  expect results.unsold == model.unsold
+  for order in papers.instructions {
+    own = model.receipts().filter(receipt => receipt.instruction == order.id)
+    sacks = own.sum(receipt => receipt.sacks)
+    listed = results.unfilled.filter(each => each.instruction == order.id)
+    expect listed.size == if sacks == order.sacks or order.max_lots == own.size { 0 } else { 1 }
+    for each in listed {
+      expect each.sacks_bought == sacks
+      expect each.budget_left == order.budget - own.sum(receipt => receipt.cost)
+    }
+  }
+
+  results
+}
+
+test "any sale matches the slow auctioneer's" (seed: u64) { _ = compare(seed) }
+
+test "a fixed run of sales matches too, and has plenty of split lots" {
+  var two_ways = 0, more_ways = 0
+  for seed in 0..1000 {
+    sold = compare(u64(seed)).sold
+    two_ways += sold.count(each => each.purchases.size == 2)
+    more_ways += sold.count(each => each.purchases.size > 2)
+  }
+
+  expect two_ways >= 100 and more_ways >= 20
+}

@@ -1,6 +1,7 @@
 // The teabids command: reads a sale, runs it, and prints the results.
 import cli
 import io
+import json
 import system
 import ./report
 import ./results { Results }
@@ -9,9 +10,10 @@ import ./sale { Sale }
 // Runs buyers' standing instructions through a tea auction's catalog.
 data Options {
   file: cli.FileOrDash,  // the sale in JSON, or - for standard input
+  as_json: Bool,         // print JSON instead of tables
 }
 
-Options is cli.Cli { file as "SALE" }
+Options is cli.Cli { file as "SALE", as_json as "--json" }
 
 const invalid_sale = 1
 const unreadable_input = 2
@@ -28,7 +30,8 @@ fn main() -> u8 {
   }
 
   sale = Sale.from_json(source) catch e { return report_error(invalid_sale, "{e}") }
-  output = report.text(Results.of(sale))
+  results = Results.of(sale)
+  output = if options.as_json { "{json.encode(results)}\n" } else { report.text(results) }
   io.with_stdout(print => print(output)) catch e {
     return report_error(lost_output, "the output is incomplete: {e}")
   }

@@ -18,6 +18,16 @@ test "the example sale is read from a file or from standard input" with scenario
   })
 }
 
+test "the results can be printed as JSON" with scenarios {
+  with_tool(() => {
+    printed = run_command("--json sale.json").stdout
+    expect json.decode_strict<Results>(printed) == Results.of(Sale.from_json(example))
+    expect printed.contains(
+      `{"buyer":"Pwani Blends","instruction":"pwani-1","sacks":40,"cost":5424.00}`
+    )
+  })
+}
+
 test "an empty section says so" with scenarios {
   with_tool(() => {
     expect run_command("-", input: `{"lots": [], "buyers": [], "instructions": []}`).stdout

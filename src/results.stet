@@ -1,4 +1,5 @@
 // An auction's results, in the names that people know: who bought what, and what was left over.
+import json { Json }
 import ./auction { Balance }
 import ./bidding { Share }
 import ./sale { Instruction, Lot, Money, Price, Sale }
@@ -18,6 +19,8 @@ pub data Unfilled {
   sacks_bought: Int,
   budget_left: Money,
 }
+
+pub Results is Json
 
 // Runs the auction.
 pub fn Results.of(sale: Sale) -> Results {

@@ -1,0 +1,62 @@
+#!/usr/bin/env python3
+"""Runs a sale of 10,000 lots through the built program, and audits what it prints."""
+import json
+import os
+import random
+import subprocess
+from collections import Counter
+
+rng = random.Random(1)
+grades = ["BP1", "PF1", "PD", "D1"]
+gardens = [f"garden {n}" for n in range(150)]
+
+lots = [
+    dict(number=n + 1, garden=rng.choice(gardens), grade=rng.choice(grades),
+         sacks=rng.choice([20, 40, 50, 80, 120, 200, 440]), kg_per_sack=rng.randint(50, 80),
+         reserve=rng.randint(150, 300) / 100)
+    for n in range(10_000)
+]
+buyers = [dict(name=f"buyer {n}", spending_limit=rng.randint(200_000, 2_000_000)) for n in range(101)]
+orders = {}
+for n in range(10_000):
+    sacks = rng.choice([20, 40, 80, 120, 400])
+    orders[f"order {n}"] = dict(
+        id=f"order {n}", buyer=f"buyer {n % 101}", grade=grades[n % 4],
+        gardens=rng.choice([None, rng.sample(gardens, 3)]), sacks=sacks,
+        max_price=rng.randint(180, 400) / 100, budget=sacks * rng.randint(120, 260))
+splits = [[f"order {n + step}" for step in (0, 4, 8)] for n in range(0, 9_000, 9)]
+
+with open("large.json", "w") as file:
+    json.dump(dict(lots=lots, buyers=buyers, instructions=list(orders.values()), splits=splits), file)
+results = json.loads(subprocess.check_output([os.environ["PROGRAM"], "--json", "large.json"]))
+
+
+def cents(dollars):
+    return round(dollars * 100)
+
+
+bought, spent, buyer_spent = Counter(), Counter(), Counter()
+for sold in results["sold"]:
+    lot, price, purchases = lots[sold["lot"]["number"] - 1], sold["price"], sold["purchases"]
+    assert sum(purchase["sacks"] for purchase in purchases) == lot["sacks"]
+    for purchase in purchases:
+        order, sacks, cost = orders[purchase["instruction"]], purchase["sacks"], cents(purchase["cost"])
+        assert purchase["buyer"] == order["buyer"] and lot["grade"] == order["grade"]
+        assert lot["reserve"] <= price <= order["max_price"]
+        assert len(purchases) == 1 or sacks % 20 == 0
+        assert cost == sacks * lot["kg_per_sack"] * cents(price)
+        bought[order["id"]] += sacks
+        spent[order["id"]] += cost
+        buyer_spent[order["buyer"]] += cost
+
+for name, order in orders.items():
+    assert bought[name] <= order["sacks"] and spent[name] <= cents(order["budget"])
+for buyer in buyers:
+    assert buyer_spent[buyer["name"]] <= cents(buyer["spending_limit"])
+
+numbers = sorted(each["lot"]["number"] for each in results["sold"] + results["unsold"])
+assert numbers == [lot["number"] for lot in lots]
+short = [name for name, order in orders.items() if bought[name] < order["sacks"]]
+assert [each["instruction"] for each in results["unfilled"]] == short
+assert len(results["sold"]) > 5_000
+assert sum(len(sold["purchases"]) > 1 for sold in results["sold"]) > 100

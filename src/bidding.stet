@@ -24,6 +24,21 @@ pub spec fn Bidder.can_buy(self, lot: Lot, sacks: Int, cents: Int) -> Bool {
   sacks <= @sacks and cents <= @max_price.units and sacks * lot.kg_per_sack * cents <= @money.units
 }
 
+// Each share is tested against its buyer's money alone, so a buyer mustn't hold two of one lot.
+pub spec fn are_different_buyers(bidders: [Bidder], instructions: [Size]) -> Bool {
+  (every at in instructions { at < bidders.size }) and every j in 0..instructions.size {
+    every i in 0..j {
+      bidders[instructions[i]].buyer != bidders[instructions[j]].buyer
+    }
+  }
+}
+
+// The sacks add up exactly, and a lot that's divided is divided in whole pallets.
+pub spec fn is_exact_division(lot: Lot, shares: [Share]) -> Bool {
+  shares.sum(share => share.sacks) == lot.sacks
+    and (shares.size == 1 or every share in shares { share.sacks % lot.sacks_per_pallet == 0 })
+}
+
 // A bidder who is short of money stays in, at the highest price that the money covers.
 fn Bidder.top_price(self, lot: Lot) -> Price? {
   claim if result is some(price) { @can_buy(lot, lot.sacks, price.units) }
@@ -38,6 +53,12 @@ fn Bidder.top_price(self, lot: Lot) -> Price? {
 }
 
 fn Bidder.pallets_at(self, lot: Lot, price: Price) -> Amount {
+  claim every count: Int {
+    if count >= 1 {
+      @can_buy(lot, count * lot.sacks_per_pallet, price.units) == (count <= result)
+    }
+  }
+
   if price > @max_price or @sacks < lot.sacks_per_pallet { return 0 }
   min(@sacks, @money.units / price.units / lot.kg_per_sack) / lot.sacks_per_pallet
 }
@@ -50,6 +71,8 @@ fn can_share(lot: Lot, bidders: [Bidder], partners: [Size], price: Price) -> Boo
 
 // Nobody can take more pallets at a higher price, so a binary search finds the partners' limit.
 fn top_shared_price(lot: Lot, bidders: [Bidder], partners: [Size]) -> Price? {
+  claim if result is some(price) { can_share(lot, bidders, partners, price) }
+
   if not can_share(lot, bidders, partners, 0.01) { return none }
 
   var low: Price = 0.01, high: Price = 0.01
@@ -64,6 +87,13 @@ fn top_shared_price(lot: Lot, bidders: [Bidder], partners: [Size]) -> Price? {
 
 // A tie goes to the bid that's found first, so a lot isn't divided unless that raises the bid.
 fn best_bid(lot: Lot, bidders: [Bidder], splits: [List<Size>]) -> Bid? {
+  claim if result is some(bid) {
+    match bid.party {
+      :alone(at) => at < bidders.size and bidders[at].can_buy(lot, lot.sacks, bid.price.units)
+      :partners(at) => at < splits.size and can_share(lot, bidders, splits[at], bid.price)
+    }
+  }
+
   var best: Bid? = none
   for instruction, bidder in bidders {
     price = bidder.top_price(lot) else continue
@@ -90,10 +120,28 @@ fn Portion.priced(self, lot: Lot, price: Price) -> Share {
 }
 
 fn divide(lot: Lot, bidders: [Bidder], partners: [Size], price: Price) -> List<Portion> {
+  proved require are_different_buyers(bidders, partners)
+  proved require can_share(lot, bidders, partners, price)
+  claim are_different_buyers(bidders, result.map(portion => portion.instruction))
+  claim result.sum(portion => portion.sacks) == lot.sacks
+  claim every portion in result {
+    portion.sacks % lot.sacks_per_pallet == 0
+      and partners.has(portion.instruction)
+      and bidders[portion.instruction].can_buy(lot, portion.sacks, price.units)
+  }
+
   room: List<Amount> = partners.map(partner => bidders[partner].pallets_at(lot, price))
   dealt = pallets.deal(lot.sacks / lot.sacks_per_pallet, room)
   var portions = List<Portion>()
   for at, count in dealt {
+    invariant portions.sum(portion => portion.sacks) == dealt[..at].sum() * lot.sacks_per_pallet
+    invariant are_different_buyers(bidders, portions.map(portion => portion.instruction))
+    invariant every portion in portions {
+      portion.sacks % lot.sacks_per_pallet == 0
+        and partners[..at].has(portion.instruction)
+        and bidders[portion.instruction].can_buy(lot, portion.sacks, price.units)
+    }
+
     if count > 0 {
       portions.push(Portion { instruction: partners[at], sacks: count * lot.sacks_per_pallet })
     }
@@ -117,6 +165,21 @@ fn hammer_price(reserve: Price, top: Price, next: Price?) -> Price {
 
 // There's a bidder for each of the sale's instructions, in the same order.
 pub fn sell(lot: Lot, bidders: [Bidder], splits: [List<Size>] = []) -> Verdict {
+  proved require every partners in splits { are_different_buyers(bidders, partners) }
+  claim if result is :sold(price, shares) {
+    price >= lot.reserve
+      and is_exact_division(lot, shares)
+      and are_different_buyers(bidders, shares.map(share => share.instruction))
+  }
+
+  claim if result is :sold(price, shares) {
+    every share in shares {
+      share.instruction < bidders.size
+        and bidders[share.instruction].can_buy(lot, share.sacks, price.units)
+        and share.cost.units == share.sacks * lot.kg_per_sack * price.units
+    }
+  }
+
   top = best_bid(lot, bidders, splits) else return :no_bid
   if top.price < lot.reserve { return :below_reserve(top.price) }
 

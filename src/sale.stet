@@ -113,6 +113,11 @@ pub type Sale {
 }
   claim @buyer_of.size == @instructions.size
   claim every buyer in @buyer_of { buyer < @buyers.size }
+  claim every partners in @splits {
+    (every at in partners { at < @buyer_of.size }) and every j in 0..partners.size {
+      every i in 0..j { @buyer_of[partners[i]] != @buyer_of[partners[j]] }
+    }
+  }
 
 pub fn Sale.new(papers: Papers) -> Sale fails Mistake {
   claim if succeeds {
@@ -201,6 +206,14 @@ fn find_buyers(buyers: [Buyer], instructions: [Instruction]) -> List<Size> fails
 }
 
 fn find_partners(instructions: [Instruction], ids: [Name]) -> List<Size> fails Mistake {
+  claim if succeeds {
+    (every at in result { at < instructions.size }) and every j in 0..result.size {
+      every i in 0..j {
+        instructions[result[i]].buyer != instructions[result[j]].buyer
+      }
+    }
+  }
+
   var partners = List<Size>()
   for id in ids {
     position = instructions.find_where(each => each.id == id) else fail :unknown_partner(id)

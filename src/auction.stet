@@ -44,20 +44,135 @@ fn Ledger.bidder(self, sale: Sale, at: Size, lot: Lot) -> Bidder {
   }
 }
 
-fn Ledger.charge(edit self, sale: Sale, share: Share) {
-  edit balance = @balances[share.instruction]
-  balance.sacks -= share.sacks
-  balance.budget -= share.cost
-  if edit balance.lots is some(left) { left -= 1 }
-  if edit @allowances[sale.buyer_of[share.instruction]] is some(left) { left -= share.cost }
+// What one lot added to an instruction's totals, or to a buyer's.
+spec fn sacks_won(shares: [Share], at: Int) -> Int {
+  shares.sum(share => if share.instruction == at { share.sacks } else { 0 })
+}
+
+spec fn lots_won(shares: [Share], at: Int) -> Int { shares.count(share => share.instruction == at) }
+
+spec fn cents_spent(shares: [Share], at: Int) -> Int {
+  shares.sum(share => if share.instruction == at { share.cost.units } else { 0 })
+}
+
+spec fn cents_billed(sale: Sale, shares: [Share], buyer: Int) -> Int {
+  shares.sum(share => if sale.buyer_of.get(share.instruction) == buyer {
+    share.cost.units
+  } else {
+    0
+  })
+}
+
+spec fn Ledger.is_for(self, sale: Sale) -> Bool {
+  @balances.size == sale.instructions.size and @allowances.size == sale.buyers.size
+}
+
+// Whether a limit that's optional has gone down by `used`.
+spec fn is_reduced(before: Int?, after: Int?, used: Int) -> Bool {
+  if before is some(limit) { after is some(left) and left == limit - used } else { after is none }
+}
+
+spec fn Ledger.covers(self, sale: Sale, share: Share) -> Bool {
+  balance = @balances.get(share.instruction) else return false
+  buyer = sale.buyer_of.get(share.instruction) else return false
+  allowance = @allowances.get(buyer) else return false
+  share.sacks <= balance.sacks
+    and share.cost <= balance.budget
+    and balance.lots != 0
+    and if allowance is some(left) { share.cost <= left }
+}
+
+fn Ledger.charge(edit self, sale: Sale, shares: [Share]) {
+  proved require @is_for(sale)
+  proved require every share in shares { @covers(sale, share) }
+  proved require every j in 0..shares.size {
+    every i in 0..j {
+      sale.buyer_of[shares[i].instruction] != sale.buyer_of[shares[j].instruction]
+    }
+  }
+
+  claim never panics
+  claim @is_for(sale)
+  claim every at, before in old @balances {
+    @balances[at].sacks == before.sacks - sacks_won(shares, at)
+      and @balances[at].budget.units == before.budget.units - cents_spent(shares, at)
+      and is_reduced(before.lots, @balances[at].lots, lots_won(shares, at))
+  }
+
+  claim every buyer, before in old @allowances {
+    is_reduced(before?.units, @allowances[buyer]?.units, cents_billed(sale, shares, buyer))
+  }
+
+  for done, share in shares {
+    invariant @is_for(sale) and every at in done..shares.size { @covers(sale, shares[at]) }
+
+    edit balance = @balances[share.instruction]
+    balance.sacks -= share.sacks
+    balance.budget -= share.cost
+    if edit balance.lots is some(left) { left -= 1 }
+    if edit @allowances[sale.buyer_of[share.instruction]] is some(left) { left -= share.cost }
+  }
+}
+
+// The rules that can be checked on one lot's result, against the papers alone.
+spec fn is_as_instructed(sale: Sale, lot: Lot, verdict: Verdict) -> Bool {
+  :sold(price, shares) = verdict else return true
+  price >= lot.reserve and bidding.is_exact_division(lot, shares) and every share in shares {
+    sale.instructions.get(share.instruction) is some(instruction)
+      and instruction.asks_for(lot)
+      and price <= instruction.max_price
+      and share.cost.units == share.sacks * lot.kg_per_sack * price.units
+  }
+}
+
+// Each balance is what the instruction allowed, less what the verdicts gave it.
+spec fn are_left_after(sale: Sale, verdicts: [Verdict], balances: [Balance]) -> Bool {
+  balances.size == sale.instructions.size and every at, instruction in sale.instructions {
+    sacks = verdicts.sum(each => sacks_won(each.shares(), at))
+    cents = verdicts.sum(each => cents_spent(each.shares(), at))
+    lots = verdicts.sum(each => lots_won(each.shares(), at))
+    balances[at].sacks == instruction.sacks - sacks
+      and balances[at].budget.units == instruction.budget.units - cents
+      and is_reduced(instruction.max_lots, balances[at].lots, lots)
+  }
 }
 
 pub fn run(sale: Sale) -> Outcome {
+  claim are_left_after(sale, result.verdicts, result.balances)
+  claim result.verdicts.size == sale.lots.size
+  claim every at, verdict in result.verdicts { is_as_instructed(sale, sale.lots[at], verdict) }
+
+  // Nobody exceeds a limit, going by the results and not by the ledger.
+  claim every at, instruction in sale.instructions {
+    result.verdicts.sum(each => sacks_won(each.shares(), at)) <= instruction.sacks
+      and result.verdicts.sum(each => cents_spent(each.shares(), at)) <= instruction.budget.units
+      and if instruction.max_lots is some(most) {
+        result.verdicts.sum(each => lots_won(each.shares(), at)) <= most
+      }
+  }
+
+  claim every at, buyer in sale.buyers {
+    if buyer.spending_limit is some(limit) {
+      result.verdicts.sum(each => cents_billed(sale, each.shares(), at)) <= limit.units
+    }
+  }
+
   var ledger = Ledger.new(sale), verdicts = List<Verdict>()
-  for lot in sale.lots {
+  for done, lot in sale.lots {
+    invariant ledger.is_for(sale) and verdicts.size == done
+    invariant every at, each in verdicts { is_as_instructed(sale, sale.lots[at], each) }
+    invariant are_left_after(sale, verdicts, ledger.balances)
+    invariant every at, buyer in sale.buyers {
+      is_reduced(
+        buyer.spending_limit?.units,
+        ledger.allowances[at]?.units,
+        verdicts.sum(each => cents_billed(sale, each.shares(), at)),
+      )
+    }
+
     bidders = List.filled_by(sale.instructions.size, at => ledger.bidder(sale, at, lot))
     verdict = bidding.sell(lot, bidders, sale.splits)
-    for share in verdict.shares() { ledger.charge(sale, share) }
+    ledger.charge(sale, verdict.shares())
     verdicts.push(verdict)
   }
 

@@ -24,6 +24,49 @@ pub spec fn Bidder.can_buy(self, lot: Lot, sacks: Int, cents: Int) -> Bool {
   sacks <= @sacks and cents <= @max_price.units and sacks * lot.kg_per_sack * cents <= @money.units
 }
 
+spec fn Bidder.most_pallets(self, lot: Lot, cents: Int) -> Int {
+  claim result >= 0
+  claim every count: Int {
+    if count >= 1 and cents >= 1 {
+      @can_buy(lot, count * lot.sacks_per_pallet, cents) == (count <= result)
+    }
+  }
+
+  if not 1 <= cents <= @max_price.units { return 0 }
+  pallet_cost = lot.sacks_per_pallet * lot.kg_per_sack * cents
+  min(@sacks / lot.sacks_per_pallet, @money.units / pallet_cost)
+}
+
+spec fn partners_can_buy(lot: Lot, bidders: [Bidder], partners: [Size], cents: Int) -> Bool {
+  room = partners.sum(at => if bidders.get(at) is some(bidder) {
+    bidder.most_pallets(lot, cents)
+  } else {
+    0
+  })
+
+  lot.sacks % lot.sacks_per_pallet == 0 and room >= lot.sacks / lot.sacks_per_pallet
+}
+
+// Whether anyone, alone or in an agreed split, would take the whole lot at this price.
+spec fn has_taker(lot: Lot, bidders: [Bidder], splits: [List<Size>], cents: Int) -> Bool {
+  (any bidder in bidders { bidder.can_buy(lot, lot.sacks, cents) })
+    or any partners in splits { partners_can_buy(lot, bidders, partners, cents) }
+}
+
+// The bidders as they would be if every buyer who won a share had left the room.
+spec fn rivals(bidders: [Bidder], shares: [Share]) -> [Bidder] {
+  bidders.map(bidder => {
+    has_won = shares.any(share => bidders.get(share.instruction)?.buyer == bidder.buyer)
+    Bidder { ..bidder, sacks: if has_won { 0 } else { bidder.sacks } }
+  })
+}
+
+proof fn cheaper_is_affordable(lot: Lot, bidders: [Bidder], partners: [Size], low: Int, high: Int) {
+  claim if 1 <= low <= high and partners_can_buy(lot, bidders, partners, high) {
+    partners_can_buy(lot, bidders, partners, low)
+  }
+}
+
 // Each share is tested against its buyer's money alone, so a buyer mustn't hold two of one lot.
 pub spec fn are_different_buyers(bidders: [Bidder], instructions: [Size]) -> Bool {
   (every at in instructions { at < bidders.size }) and every j in 0..instructions.size {
@@ -53,25 +96,39 @@ fn Bidder.top_price(self, lot: Lot) -> Price? {
 }
 
 fn Bidder.pallets_at(self, lot: Lot, price: Price) -> Amount {
-  claim every count: Int {
-    if count >= 1 {
-      @can_buy(lot, count * lot.sacks_per_pallet, price.units) == (count <= result)
-    }
-  }
+  claim result == @most_pallets(lot, price.units)
 
   if price > @max_price or @sacks < lot.sacks_per_pallet { return 0 }
-  min(@sacks, @money.units / price.units / lot.kg_per_sack) / lot.sacks_per_pallet
+  count = min(@sacks, @money.units / price.units / lot.kg_per_sack) / lot.sacks_per_pallet
+  prove @can_buy(lot, count * lot.sacks_per_pallet, price.units)
+  prove not @can_buy(lot, (count + 1) * lot.sacks_per_pallet, price.units)
+  count
 }
 
 // Whether the partners can take every pallet between them at this price.
 fn can_share(lot: Lot, bidders: [Bidder], partners: [Size], price: Price) -> Bool {
+  claim result == partners_can_buy(lot, bidders, partners, price.units)
+
   count = lot.whole_pallets() else return false
   partners.sum(partner => i128(bidders[partner].pallets_at(lot, price))) >= count
 }
 
 // Nobody can take more pallets at a higher price, so a binary search finds the partners' limit.
 fn top_shared_price(lot: Lot, bidders: [Bidder], partners: [Size]) -> Price? {
-  claim if result is some(price) { can_share(lot, bidders, partners, price) }
+  claim every cents: Int {
+    if cents >= 1 {
+      partners_can_buy(lot, bidders, partners, cents)
+        == (result is some(price) and cents <= price.units)
+    }
+  }
+
+  prove every cheap: Int, dear: Int {
+    if 1 <= cheap <= dear and partners_can_buy(lot, bidders, partners, dear) {
+      partners_can_buy(lot, bidders, partners, cheap)
+    }
+  } by {
+    cheaper_is_affordable(lot, bidders, partners, cheap, dear)
+  }
 
   if not can_share(lot, bidders, partners, 0.01) { return none }
 
@@ -90,7 +147,14 @@ fn best_bid(lot: Lot, bidders: [Bidder], splits: [List<Size>]) -> Bid? {
   claim if result is some(bid) {
     match bid.party {
       :alone(at) => at < bidders.size and bidders[at].can_buy(lot, lot.sacks, bid.price.units)
-      :partners(at) => at < splits.size and can_share(lot, bidders, splits[at], bid.price)
+      :partners(at) =>
+        at < splits.size and partners_can_buy(lot, bidders, splits[at], bid.price.units)
+    }
+  }
+
+  claim every cents: Int {
+    if cents >= 1 {
+      has_taker(lot, bidders, splits, cents) == (result is some(bid) and cents <= bid.price.units)
     }
   }
 
@@ -121,7 +185,7 @@ fn Portion.priced(self, lot: Lot, price: Price) -> Share {
 
 fn divide(lot: Lot, bidders: [Bidder], partners: [Size], price: Price) -> List<Portion> {
   proved require are_different_buyers(bidders, partners)
-  proved require can_share(lot, bidders, partners, price)
+  proved require partners_can_buy(lot, bidders, partners, price.units)
   claim are_different_buyers(bidders, result.map(portion => portion.instruction))
   claim result.sum(portion => portion.sacks) == lot.sacks
   claim every portion in result {
@@ -178,6 +242,34 @@ pub fn sell(lot: Lot, bidders: [Bidder], splits: [List<Size>] = []) -> Verdict {
         and bidders[share.instruction].can_buy(lot, share.sacks, price.units)
         and share.cost.units == share.sacks * lot.kg_per_sack * price.units
     }
+  }
+
+  // A lot is only divided among partners who agreed to it.
+  claim if result is :sold(_, shares) and shares.size > 1 {
+    any partners in splits {
+      every share in shares { partners.has(share.instruction) }
+    }
+  }
+
+  // No grower misses a sale, and nobody would have gone higher than the winners.
+  claim (result is :sold(_, _)) == has_taker(lot, bidders, splits, lot.reserve.units)
+  claim if result is :sold(_, shares) {
+    every cents: Int {
+      if cents >= 1 and has_taker(lot, bidders, splits, cents) {
+        every share in shares { bidders[share.instruction].can_buy(lot, share.sacks, cents) }
+      }
+    }
+  }
+
+  // A cent less would miss the reserve, or leave a rival still bidding.
+  claim if result is :sold(price, shares) {
+    price == lot.reserve or has_taker(lot, rivals(bidders, shares), splits, price.units - 1)
+  }
+
+  // Every rival is beaten, except in a tie, when nobody can go a cent higher.
+  claim if result is :sold(price, shares)
+      and has_taker(lot, rivals(bidders, shares), splits, price.units) {
+    not has_taker(lot, bidders, splits, price.units + 1)
   }
 
   top = best_bid(lot, bidders, splits) else return :no_bid

@@ -29,6 +29,8 @@ fn Ledger.new(sale: Sale) -> Ledger {
 }
 
 fn Ledger.bidder(self, sale: Sale, at: Size, lot: Lot) -> Bidder {
+  proved require @is_for(sale) and at < sale.instructions.size
+
   instruction = sale.instructions[at]
   balance = @balances[at]
   buyer = sale.buyer_of[at]
@@ -138,6 +140,7 @@ spec fn are_left_after(sale: Sale, verdicts: [Verdict], balances: [Balance]) -> 
 }
 
 pub fn run(sale: Sale) -> Outcome {
+  claim never panics
   claim are_left_after(sale, result.verdicts, result.balances)
   claim result.verdicts.size == sale.lots.size
   claim every at, verdict in result.verdicts { is_as_instructed(sale, sale.lots[at], verdict) }

@@ -107,6 +107,7 @@ fn Bidder.pallets_at(self, lot: Lot, price: Price) -> Amount {
 
 // Whether the partners can take every pallet between them at this price.
 fn can_share(lot: Lot, bidders: [Bidder], partners: [Size], price: Price) -> Bool {
+  proved require every partner in partners { partner < bidders.size }
   claim result == partners_can_buy(lot, bidders, partners, price.units)
 
   count = lot.whole_pallets() else return false
@@ -115,6 +116,7 @@ fn can_share(lot: Lot, bidders: [Bidder], partners: [Size], price: Price) -> Boo
 
 // Nobody can take more pallets at a higher price, so a binary search finds the partners' limit.
 fn top_shared_price(lot: Lot, bidders: [Bidder], partners: [Size]) -> Price? {
+  proved require every partner in partners { partner < bidders.size }
   claim every cents: Int {
     if cents >= 1 {
       partners_can_buy(lot, bidders, partners, cents)
@@ -144,6 +146,10 @@ fn top_shared_price(lot: Lot, bidders: [Bidder], partners: [Size]) -> Price? {
 
 // A tie goes to the bid that's found first, so a lot isn't divided unless that raises the bid.
 fn best_bid(lot: Lot, bidders: [Bidder], splits: [List<Size>]) -> Bid? {
+  proved require every partners in splits {
+    every at in partners { at < bidders.size }
+  }
+
   claim if result is some(bid) {
     match bid.party {
       :alone(at) => at < bidders.size and bidders[at].can_buy(lot, lot.sacks, bid.price.units)
@@ -179,7 +185,8 @@ fn beats(price: Price, best: Bid?) -> Bool {
 // A share that hasn't been priced yet.
 data Portion { instruction: Size, sacks: Count }
 
-fn Portion.priced(self, lot: Lot, price: Price) -> Share {
+// This is inline so that the caller can show that the cost fits: it's within a winner's budget.
+inline fn Portion.priced(self, lot: Lot, price: Price) -> Share {
   Share { instruction: @instruction, sacks: @sacks, cost: price * lot.kg_per_sack * @sacks }
 }
 
@@ -216,6 +223,8 @@ fn divide(lot: Lot, bidders: [Bidder], partners: [Size], price: Price) -> List<P
 
 // The winners' other instructions drop out too, so that nobody is run up by their own money.
 fn without_winners(bidders: [Bidder], winners: [Portion]) -> List<Bidder> {
+  proved require every winner in winners { winner.instruction < bidders.size }
+
   bidders.map(bidder => {
     has_won = winners.any(winner => bidders[winner.instruction].buyer == bidder.buyer)
     if has_won { Bidder { ..bidder, sacks: 0 } } else { bidder }

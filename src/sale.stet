@@ -112,7 +112,9 @@ pub type Sale {
   pub readonly splits: List<List<Size>>,  // The instructions in each split.
 }
   claim @buyer_of.size == @instructions.size
-  claim every buyer in @buyer_of { buyer < @buyers.size }
+  claim every at, buyer in @buyer_of {
+    buyer < @buyers.size and @buyers[buyer].name == @instructions[at].buyer
+  }
   claim every partners in @splits {
     (every at in partners { at < @buyer_of.size }) and every j in 0..partners.size {
       every i in 0..j { @buyer_of[partners[i]] != @buyer_of[partners[j]] }

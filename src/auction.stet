@@ -1,4 +1,6 @@
 // Takes the catalog in order, and carries what each buyer has left from one lot to the next.
+part auction_terms
+
 import ./bidding { Bidder, Share, Verdict }
 import ./sale { Amount, Lot, Money, Sale }
 
@@ -46,44 +48,6 @@ fn Ledger.bidder(self, sale: Sale, at: Size, lot: Lot) -> Bidder {
   }
 }
 
-// What one lot added to an instruction's totals, or to a buyer's.
-spec fn sacks_won(shares: [Share], at: Int) -> Int {
-  shares.sum(share => if share.instruction == at { share.sacks } else { 0 })
-}
-
-spec fn lots_won(shares: [Share], at: Int) -> Int { shares.count(share => share.instruction == at) }
-
-spec fn cents_spent(shares: [Share], at: Int) -> Int {
-  shares.sum(share => if share.instruction == at { share.cost.units } else { 0 })
-}
-
-spec fn cents_billed(sale: Sale, shares: [Share], buyer: Int) -> Int {
-  shares.sum(share => if sale.buyer_of.get(share.instruction) == buyer {
-    share.cost.units
-  } else {
-    0
-  })
-}
-
-spec fn Ledger.is_for(self, sale: Sale) -> Bool {
-  @balances.size == sale.instructions.size and @allowances.size == sale.buyers.size
-}
-
-// Whether a limit that's optional has gone down by `used`.
-spec fn is_reduced(before: Int?, after: Int?, used: Int) -> Bool {
-  if before is some(limit) { after is some(left) and left == limit - used } else { after is none }
-}
-
-spec fn Ledger.covers(self, sale: Sale, share: Share) -> Bool {
-  balance = @balances.get(share.instruction) else return false
-  buyer = sale.buyer_of.get(share.instruction) else return false
-  allowance = @allowances.get(buyer) else return false
-  share.sacks <= balance.sacks
-    and share.cost <= balance.budget
-    and balance.lots != 0
-    and if allowance is some(left) { share.cost <= left }
-}
-
 fn Ledger.charge(edit self, sale: Sale, shares: [Share]) {
   proved require @is_for(sale)
   proved require every share in shares { @covers(sale, share) }
@@ -113,29 +77,6 @@ fn Ledger.charge(edit self, sale: Sale, shares: [Share]) {
     balance.budget -= share.cost
     if edit balance.lots is some(left) { left -= 1 }
     if edit @allowances[sale.buyer_of[share.instruction]] is some(left) { left -= share.cost }
-  }
-}
-
-// The rules that can be checked on one lot's result, against the papers alone.
-spec fn is_as_instructed(sale: Sale, lot: Lot, verdict: Verdict) -> Bool {
-  :sold(price, shares) = verdict else return true
-  price >= lot.reserve and bidding.is_exact_division(lot, shares) and every share in shares {
-    sale.instructions.get(share.instruction) is some(instruction)
-      and instruction.asks_for(lot)
-      and price <= instruction.max_price
-      and share.cost.units == share.sacks * lot.kg_per_sack * price.units
-  }
-}
-
-// Each balance is what the instruction allowed, less what the verdicts gave it.
-spec fn are_left_after(sale: Sale, verdicts: [Verdict], balances: [Balance]) -> Bool {
-  balances.size == sale.instructions.size and every at, instruction in sale.instructions {
-    sacks = verdicts.sum(each => sacks_won(each.shares(), at))
-    cents = verdicts.sum(each => cents_spent(each.shares(), at))
-    lots = verdicts.sum(each => lots_won(each.shares(), at))
-    balances[at].sacks == instruction.sacks - sacks
-      and balances[at].budget.units == instruction.budget.units - cents
-      and is_reduced(instruction.max_lots, balances[at].lots, lots)
   }
 }
 

@@ -1,0 +1,64 @@
+// The terms in which the claims about one lot are written. None of this runs.
+part of bidding
+
+pub spec fn Bidder.can_buy(self, lot: Lot, sacks: Int, cents: Int) -> Bool {
+  sacks <= @sacks and cents <= @max_price.units and sacks * lot.kg_per_sack * cents <= @money.units
+}
+
+spec fn Bidder.most_pallets(self, lot: Lot, cents: Int) -> Int {
+  claim result >= 0
+  claim every count: Int {
+    if count >= 1 and cents >= 1 {
+      @can_buy(lot, count * lot.sacks_per_pallet, cents) == (count <= result)
+    }
+  }
+
+  if not 1 <= cents <= @max_price.units { return 0 }
+  pallet_cost = lot.sacks_per_pallet * lot.kg_per_sack * cents
+  min(@sacks / lot.sacks_per_pallet, @money.units / pallet_cost)
+}
+
+spec fn partners_can_buy(lot: Lot, bidders: [Bidder], partners: [Size], cents: Int) -> Bool {
+  room = partners.sum(at => if bidders.get(at) is some(bidder) {
+    bidder.most_pallets(lot, cents)
+  } else {
+    0
+  })
+
+  lot.sacks % lot.sacks_per_pallet == 0 and room >= lot.sacks / lot.sacks_per_pallet
+}
+
+// Whether anyone, alone or in an agreed split, would take the whole lot at this price.
+spec fn has_taker(lot: Lot, bidders: [Bidder], splits: [List<Size>], cents: Int) -> Bool {
+  (any bidder in bidders { bidder.can_buy(lot, lot.sacks, cents) })
+    or any partners in splits { partners_can_buy(lot, bidders, partners, cents) }
+}
+
+// The bidders as they would be if every buyer who won a share had left the room.
+spec fn rivals(bidders: [Bidder], shares: [Share]) -> [Bidder] {
+  bidders.map(bidder => {
+    has_won = shares.any(share => bidders.get(share.instruction)?.buyer == bidder.buyer)
+    Bidder { ..bidder, sacks: if has_won { 0 } else { bidder.sacks } }
+  })
+}
+
+proof fn cheaper_is_affordable(lot: Lot, bidders: [Bidder], partners: [Size], low: Int, high: Int) {
+  claim if 1 <= low <= high and partners_can_buy(lot, bidders, partners, high) {
+    partners_can_buy(lot, bidders, partners, low)
+  }
+}
+
+// Each share is tested against its buyer's money alone, so a buyer mustn't hold two of one lot.
+pub spec fn are_different_buyers(bidders: [Bidder], instructions: [Size]) -> Bool {
+  (every at in instructions { at < bidders.size }) and every j in 0..instructions.size {
+    every i in 0..j {
+      bidders[instructions[i]].buyer != bidders[instructions[j]].buyer
+    }
+  }
+}
+
+// The sacks add up exactly, and a lot that's divided is divided in whole pallets.
+pub spec fn is_exact_division(lot: Lot, shares: [Share]) -> Bool {
+  shares.sum(share => share.sacks) == lot.sacks
+    and (shares.size == 1 or every share in shares { share.sacks % lot.sacks_per_pallet == 0 })
+}

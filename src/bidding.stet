@@ -230,7 +230,10 @@ pub fn sell(lot: Lot, bidders: [Bidder], splits: [List<Size>] = []) -> Verdict {
     :partners(split) => divide(lot, bidders, splits[split], top.price)
   }
 
-  next = best_bid(lot, without_winners(bidders, winners), splits)
+  losers = without_winners(bidders, winners)
+  next = best_bid(lot, losers, splits)
   price = hammer_price(lot.reserve, top.price, next?.price)
-  :sold(price, winners.map(winner => winner.priced(lot, price)))
+  sold = winners.map(winner => winner.priced(lot, price))
+  prove rivals(bidders, sold) == losers
+  :sold(price, sold)
 }

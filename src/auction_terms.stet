@@ -44,7 +44,7 @@ spec fn is_as_instructed(sale: Sale, lot: Lot, verdict: Verdict) -> Bool {
   :sold(price, shares) = verdict else return true
   price >= lot.reserve and bidding.is_exact_division(lot, shares) and every share in shares {
     sale.instructions.get(share.instruction) is some(instruction)
-      and instruction.asks_for(lot)
+      and instruction.describes(lot)
       and price <= instruction.max_price
       and share.cost.units == share.sacks * lot.kg_per_sack * price.units
   }

@@ -1,4 +1,6 @@
 // What goes into an auction: the catalog, and the papers that buyers leave in advance.
+part sale_terms
+
 import json { Json }
 import unicode
 
@@ -49,6 +51,8 @@ pub data Instruction {
 
 // Whether the lot is tea of the kind that was asked for, whatever its size and price.
 pub fn Instruction.asks_for(self, lot: Lot) -> Bool {
+  claim result == @describes(lot)
+
   if @grade != lot.grade { return false }
   if @gardens is some(gardens) and not gardens.has(lot.garden) { return false }
   if @lots is some(numbers) and not numbers.has(lot.number) { return false }

@@ -114,7 +114,12 @@ pub type Sale {
   pub readonly instructions: List<Instruction>,
   pub readonly buyer_of: List<Size>,      // The buyer who left each instruction.
   pub readonly splits: List<List<Size>>,  // The instructions in each split.
+  pub readonly written_splits: ProofOnly<List<Split>>,
 }
+  claim has_no_repeats(@lots, @buyers, @instructions)
+  claim @splits.size == @written_splits.size and every at, partners in @splits {
+    are_positions_of(@instructions, partners, @written_splits[at])
+  }
   claim @buyer_of.size == @instructions.size
   claim every at, buyer in @buyer_of {
     buyer < @buyers.size and @buyers[buyer].name == @instructions[at].buyer
@@ -130,6 +135,7 @@ pub fn Sale.new(papers: Papers) -> Sale fails Mistake {
     result.lots == papers.lots
       and result.buyers == papers.buyers
       and result.instructions == papers.instructions
+      and result.written_splits == papers.splits
   }
 
   Papers { lots, buyers, instructions, .. } = papers
@@ -143,13 +149,17 @@ pub fn Sale.new(papers: Papers) -> Sale fails Mistake {
   var splits = List<List<Size>>()
   for split in papers.splits { splits.push(find_partners(instructions, split)) }
 
-  Sale { lots, buyers, instructions, buyer_of, splits }
+  Sale { lots, buyers, instructions, buyer_of, splits, written_splits: proof_only(papers.splits) }
 }
 
 // Unknown fields are refused, since a misspelled limit would otherwise be no limit.
 pub fn Sale.from_json(source: [u8]) -> Sale { Sale.new(json.decode_strict<Papers>(source)) }
 
 fn check_repeats(papers: Papers) fails Mistake {
+  claim if succeeds {
+    has_no_repeats(papers.lots, papers.buyers, papers.instructions)
+  }
+
   var numbers = Set<Int>(), names = Set<Text>(), ids = Set<Text>()
   for lot in papers.lots {
     if not numbers.add(lot.number) { fail :repeated_lot(lot.number) }
@@ -213,7 +223,7 @@ fn find_buyers(buyers: [Buyer], instructions: [Instruction]) -> List<Size> fails
 
 fn find_partners(instructions: [Instruction], ids: [Name]) -> List<Size> fails Mistake {
   claim if succeeds {
-    (every at in result { at < instructions.size }) and every j in 0..result.size {
+    are_positions_of(instructions, result, ids) and every j in 0..result.size {
       every i in 0..j {
         instructions[result[i]].buyer != instructions[result[j]].buyer
       }

@@ -129,3 +129,12 @@ test "a share of a split lot counts as one of the alternatives" {
   written = papers([lot(1, 80), lot(2, 20)], [either, order("B1", 3.00)], [["A1", "B1"]])
   expect story(written) == "2.00 A1:40 B1:40, no bid"
 }
+
+test "a tie between splits goes to the one that's listed first" {
+  orders = ["A1", "B1", "C1", "D1"].map(id => order(id, 3.00, sacks: 20))
+  expect story(papers([lot(1)], orders, [["C1", "D1"], ["A1", "B1"]])) == "3.00 C1:20 D1:20"
+}
+
+test "a buyer who ties with themselves wins on the earlier instruction, at the reserve" {
+  expect story(papers([lot(1)], [order("A2", 3.00), order("A1", 3.00)])) == "2.00 A2:40"
+}

@@ -90,18 +90,14 @@ fn best_bid(lot: Lot, bidders: [Bidder], splits: [List<Size>]) -> Bid? {
     every at in partners { at < bidders.size }
   }
 
-  claim if result is some(bid) {
-    match bid.party {
-      :alone(at) => at < bidders.size and bidders[at].can_buy(lot, lot.sacks, bid.price.units)
-      :partners(at) =>
-        at < splits.size and partners_can_buy(lot, bidders, splits[at], bid.price.units)
-    }
-  }
-
   claim every cents: Int {
     if cents >= 1 {
       has_taker(lot, bidders, splits, cents) == (result is some(bid) and cents <= bid.price.units)
     }
+  }
+
+  claim if result is some(bid) {
+    is_first_taker(lot, bidders, splits, bid.party, bid.price.units)
   }
 
   var best: Bid? = none
@@ -220,6 +216,21 @@ pub fn sell(lot: Lot, bidders: [Bidder], splits: [List<Size>] = []) -> Verdict {
       and has_taker(lot, rivals(bidders, shares), splits, price.units) {
     not has_taker(lot, bidders, splits, price.units + 1)
   }
+
+  // The lot goes to the first of those who made the top bid.
+  claim if result is :sold(_, shares) {
+    every cents: Int {
+      if is_top_bid(lot, bidders, splits, cents) {
+        any party: Party {
+          is_first_taker(lot, bidders, splits, party, cents) and goes_to(splits, party, shares)
+        }
+      }
+    }
+  }
+
+  // An unsold lot shows the top bid, if there was one.
+  claim if result is :below_reserve(bid) { is_top_bid(lot, bidders, splits, bid.units) }
+  claim if result is :no_bid { not has_taker(lot, bidders, splits, 1) }
 
   top = best_bid(lot, bidders, splits) else return :no_bid
   if top.price < lot.reserve { return :below_reserve(top.price) }

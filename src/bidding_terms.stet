@@ -34,6 +34,41 @@ spec fn has_taker(lot: Lot, bidders: [Bidder], splits: [List<Size>], cents: Int)
     or any partners in splits { partners_can_buy(lot, bidders, partners, cents) }
 }
 
+// Someone would take the lot at this price, and nobody would at a higher one.
+spec fn is_top_bid(lot: Lot, bidders: [Bidder], splits: [List<Size>], top: Int) -> Bool {
+  top >= 1 and has_taker(lot, bidders, splits, top) and every cents: Int {
+    if cents > top { not has_taker(lot, bidders, splits, cents) }
+  }
+}
+
+// The party would take the lot at this price, and nobody who ranks before it would. Single
+// instructions rank before splits, and each of those in the order listed.
+spec fn is_first_taker(
+  lot: Lot,
+  bidders: [Bidder],
+  splits: [List<Size>],
+  party: Party,
+  cents: Int,
+) -> Bool {
+  match party {
+    :alone(at) => at < bidders.size
+      and bidders[at].can_buy(lot, lot.sacks, cents)
+      and every earlier in 0..at { not bidders[earlier].can_buy(lot, lot.sacks, cents) }
+    :partners(at) => at < splits.size
+      and partners_can_buy(lot, bidders, splits[at], cents)
+      and (every bidder in bidders { not bidder.can_buy(lot, lot.sacks, cents) })
+      and every earlier in 0..at { not partners_can_buy(lot, bidders, splits[earlier], cents) }
+  }
+}
+
+spec fn goes_to(splits: [List<Size>], party: Party, shares: [Share]) -> Bool {
+  match party {
+    :alone(at) => shares.size == 1 and shares[0].instruction == at
+    :partners(at) => at < splits.size
+      and every share in shares { splits[at].has(share.instruction) }
+  }
+}
+
 // The bidders as they would be if every buyer who won a share had left the room.
 spec fn rivals(bidders: [Bidder], shares: [Share]) -> [Bidder] {
   bidders.map(bidder => {

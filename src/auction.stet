@@ -2,7 +2,7 @@
 part auction_terms
 
 import ./bidding { Bidder, Share, Verdict }
-import ./sale { Amount, Lot, Money, Sale }
+import ./sale { Amount, Lot, Money, Sale, Usd }
 
 // What an instruction hasn't used yet. Lots are only counted if it limits them.
 pub data Balance { sacks: Amount, budget: Money, lots: Amount? }
@@ -85,6 +85,9 @@ pub fn run(sale: Sale) -> Outcome {
   claim are_left_after(sale, result.verdicts, result.balances)
   claim result.verdicts.size == sale.lots.size
   claim every at, verdict in result.verdicts { is_as_instructed(sale, sale.lots[at], verdict) }
+  claim every at, verdict in result.verdicts {
+    follows_the_bids(sale, result.verdicts[..at], sale.lots[at], verdict)
+  }
 
   // Nobody exceeds a limit, going by the results and not by the ledger.
   claim every at, instruction in sale.instructions {
@@ -105,6 +108,10 @@ pub fn run(sale: Sale) -> Outcome {
   for done, lot in sale.lots {
     invariant ledger.is_for(sale) and verdicts.size == done
     invariant every at, each in verdicts { is_as_instructed(sale, sale.lots[at], each) }
+    invariant every at, each in verdicts {
+      follows_the_bids(sale, verdicts[..at], sale.lots[at], each)
+    }
+
     invariant are_left_after(sale, verdicts, ledger.balances)
     invariant every at, buyer in sale.buyers {
       is_reduced(
@@ -115,7 +122,9 @@ pub fn run(sale: Sale) -> Outcome {
     }
 
     bidders = List.filled_by(sale.instructions.size, at => ledger.bidder(sale, at, lot))
+    prove bidders == bidders_after(sale, verdicts, lot)
     verdict = bidding.sell(lot, bidders, sale.splits)
+    prove follows_the_bids(sale, verdicts, lot, verdict)
     ledger.charge(sale, verdict.shares())
     verdicts.push(verdict)
   }

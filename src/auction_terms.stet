@@ -42,12 +42,15 @@ spec fn Ledger.covers(self, sale: Sale, share: Share) -> Bool {
 // The rules that can be checked on one lot's result, against the papers alone.
 spec fn is_as_instructed(sale: Sale, lot: Lot, verdict: Verdict) -> Bool {
   :sold(price, shares) = verdict else return true
-  price >= lot.reserve and bidding.is_exact_division(lot, shares) and every share in shares {
-    sale.instructions.get(share.instruction) is some(instruction)
-      and instruction.describes(lot)
-      and price <= instruction.max_price
-      and share.cost.units == share.sacks * lot.kg_per_sack * price.units
-  }
+  price >= lot.reserve
+    and bidding.is_exact_division(lot, shares)
+    and bidding.is_shared_as_agreed(sale.splits, shares)
+    and every share in shares {
+      sale.instructions.get(share.instruction) is some(instruction)
+        and instruction.describes(lot)
+        and price <= instruction.max_price
+        and share.cost.units == share.sacks * lot.kg_per_sack * price.units
+    }
 }
 
 // Each balance is what the instruction allowed, less what the verdicts gave it.
@@ -60,4 +63,42 @@ spec fn are_left_after(sale: Sale, verdicts: [Verdict], balances: [Balance]) -> 
       and balances[at].budget.units == instruction.budget.units - cents
       and is_reduced(instruction.max_lots, balances[at].lots, lots)
   }
+}
+
+// What an instruction can put toward a lot, going by the papers and the earlier lots' verdicts, and
+// not by the ledger.
+spec fn bidder_after(sale: Sale, earlier: [Verdict], lot: Lot, at: Int) -> Bidder {
+  require 0 <= at < sale.instructions.size
+
+  instruction = sale.instructions[at]
+  buyer = sale.buyer_of[at]
+  lots = earlier.sum(each => lots_won(each.shares(), at))
+  is_bidding = instruction.describes(lot) and if instruction.max_lots is some(most) { lots < most }
+  sacks = instruction.sacks - earlier.sum(each => sacks_won(each.shares(), at))
+
+  var cents = instruction.budget.units - earlier.sum(each => cents_spent(each.shares(), at))
+  if sale.buyers[buyer].spending_limit is some(limit) {
+    cents = min(cents, limit.units - earlier.sum(each => cents_billed(sale, each.shares(), buyer)))
+  }
+
+  // Neither amount is ever negative in a real sale, since nobody exceeds a limit.
+  Bidder {
+    buyer,
+    max_price: instruction.max_price,
+    sacks: if is_bidding { max(sacks, 0) } else { 0 },
+    money: Usd.units(max(cents, 0)),
+  }
+}
+
+spec fn bidders_after(sale: Sale, earlier: [Verdict], lot: Lot) -> [Bidder] {
+  range_list(0, sale.instructions.size).map(at => bidder_after(sale, earlier, lot, at))
+}
+
+// The verdict is the one that the bids call for, when everyone bids with all that they have left.
+spec fn follows_the_bids(sale: Sale, earlier: [Verdict], lot: Lot, verdict: Verdict) -> Bool {
+  opaque
+  bidders = bidders_after(sale, earlier, lot)
+  bidding.is_sold_if_possible(lot, bidders, sale.splits, verdict)
+    and bidding.is_won_by_top_bid(lot, bidders, sale.splits, verdict)
+    and bidding.is_priced_just_enough(lot, bidders, sale.splits, verdict)
 }

@@ -189,48 +189,10 @@ pub fn sell(lot: Lot, bidders: [Bidder], splits: [List<Size>] = []) -> Verdict {
     }
   }
 
-  // A lot is only divided among partners who agreed to it.
-  claim if result is :sold(_, shares) and shares.size > 1 {
-    any partners in splits {
-      every share in shares { partners.has(share.instruction) }
-    }
-  }
-
-  // No grower misses a sale, and nobody would have gone higher than the winners.
-  claim (result is :sold(_, _)) == has_taker(lot, bidders, splits, lot.reserve.units)
-  claim if result is :sold(_, shares) {
-    every cents: Int {
-      if cents >= 1 and has_taker(lot, bidders, splits, cents) {
-        every share in shares { bidders[share.instruction].can_buy(lot, share.sacks, cents) }
-      }
-    }
-  }
-
-  // A cent less would miss the reserve, or leave a rival still bidding.
-  claim if result is :sold(price, shares) {
-    price == lot.reserve or has_taker(lot, rivals(bidders, shares), splits, price.units - 1)
-  }
-
-  // Every rival is beaten, except in a tie, when nobody can go a cent higher.
-  claim if result is :sold(price, shares)
-      and has_taker(lot, rivals(bidders, shares), splits, price.units) {
-    not has_taker(lot, bidders, splits, price.units + 1)
-  }
-
-  // The lot goes to the first of those who made the top bid.
-  claim if result is :sold(_, shares) {
-    every cents: Int {
-      if is_top_bid(lot, bidders, splits, cents) {
-        any party: Party {
-          is_first_taker(lot, bidders, splits, party, cents) and goes_to(splits, party, shares)
-        }
-      }
-    }
-  }
-
-  // An unsold lot shows the top bid, if there was one.
-  claim if result is :below_reserve(bid) { is_top_bid(lot, bidders, splits, bid.units) }
-  claim if result is :no_bid { not has_taker(lot, bidders, splits, 1) }
+  claim is_shared_as_agreed(splits, result.shares())
+  claim is_sold_if_possible(lot, bidders, splits, result)
+  claim is_won_by_top_bid(lot, bidders, splits, result)
+  claim is_priced_just_enough(lot, bidders, splits, result)
 
   top = best_bid(lot, bidders, splits) else return :no_bid
   if top.price < lot.reserve { return :below_reserve(top.price) }

@@ -97,3 +97,72 @@ pub spec fn is_exact_division(lot: Lot, shares: [Share]) -> Bool {
   shares.sum(share => share.sacks) == lot.sacks
     and (shares.size == 1 or every share in shares { share.sacks % lot.sacks_per_pallet == 0 })
 }
+
+// A lot is only divided among partners who agreed to it.
+pub spec fn is_shared_as_agreed(splits: [List<Size>], shares: [Share]) -> Bool {
+  shares.size <= 1 or any partners in splits {
+    every share in shares { partners.has(share.instruction) }
+  }
+}
+
+// No grower misses a sale, and an unsold lot shows the top bid if there was one.
+pub spec fn is_sold_if_possible(
+  lot: Lot,
+  bidders: [Bidder],
+  splits: [List<Size>],
+  verdict: Verdict,
+) -> Bool {
+  opaque
+  is_reserve_met = has_taker(lot, bidders, splits, lot.reserve.units)
+  match verdict {
+    :sold(_, _) => is_reserve_met
+    :below_reserve(bid) => not is_reserve_met and is_top_bid(lot, bidders, splits, bid.units)
+    :no_bid => not is_reserve_met and not has_taker(lot, bidders, splits, 1)
+  }
+}
+
+// The lot goes to the first of those who made the top bid, and nobody would have gone higher than
+// the winners could on the shares that they got.
+pub spec fn is_won_by_top_bid(
+  lot: Lot,
+  bidders: [Bidder],
+  splits: [List<Size>],
+  verdict: Verdict,
+) -> Bool {
+  opaque
+  :sold(_, shares) = verdict else return true
+  is_first = any top: Int, party: Party {
+    is_top_bid(lot, bidders, splits, top)
+      and is_first_taker(lot, bidders, splits, party, top)
+      and goes_to(splits, party, shares)
+  }
+
+  is_first and every cents: Int {
+    if cents >= 1 and has_taker(lot, bidders, splits, cents) {
+      every share in shares {
+        bidders.get(share.instruction) is some(winner) and winner.can_buy(lot, share.sacks, cents)
+      }
+    }
+  }
+}
+
+pub spec fn is_priced_just_enough(
+  lot: Lot,
+  bidders: [Bidder],
+  splits: [List<Size>],
+  verdict: Verdict,
+) -> Bool {
+  opaque
+  :sold(price, shares) = verdict else return true
+  losers = rivals(bidders, shares)
+
+  // A cent less would miss the reserve, or leave a rival still bidding.
+  is_needed = price == lot.reserve or has_taker(lot, losers, splits, price.units - 1)
+
+  // Every rival is beaten, except in a tie, when nobody can go a cent higher.
+  is_enough = if has_taker(lot, losers, splits, price.units) {
+    not has_taker(lot, bidders, splits, price.units + 1)
+  }
+
+  is_needed and is_enough
+}

@@ -82,6 +82,7 @@ fn Ledger.charge(edit self, sale: Sale, shares: [Share]) {
 
 pub fn run(sale: Sale) -> Outcome {
   claim never panics
+  claim terminates
   claim are_left_after(sale, result.verdicts, result.balances)
   claim result.verdicts.size == sale.lots.size
   claim every at, verdict in result.verdicts { is_as_instructed(sale, sale.lots[at], verdict) }

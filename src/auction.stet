@@ -1,7 +1,7 @@
 // Takes the catalog in order, and carries what each buyer has left from one lot to the next.
 part auction_terms
 
-import ./bidding { Bidder, Share, Verdict }
+import ./bidding { Bidder, Share, Verdict, sacks_won }
 import ./sale { Amount, Lot, Money, Sale, Usd }
 
 // What an instruction hasn't used yet. Lots are only counted if it limits them.

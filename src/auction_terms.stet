@@ -2,10 +2,6 @@
 part of auction
 
 // What one lot added to an instruction's totals, or to a buyer's.
-spec fn sacks_won(shares: [Share], at: Int) -> Int {
-  shares.sum(share => if share.instruction == at { share.sacks } else { 0 })
-}
-
 spec fn lots_won(shares: [Share], at: Int) -> Int { shares.count(share => share.instruction == at) }
 
 spec fn cents_spent(shares: [Share], at: Int) -> Int {

@@ -137,6 +137,8 @@ fn divide(lot: Lot, bidders: [Bidder], partners: [Size], price: Price) -> List<P
       and bidders[portion.instruction].can_buy(lot, portion.sacks, price.units)
   }
 
+  claim is_even(lot, bidders, partners, price.units, partners.map(at => sacks_dealt(result, at)))
+
   room: List<Amount> = partners.map(partner => bidders[partner].pallets_at(lot, price))
   dealt = pallets.deal(lot.sacks / lot.sacks_per_pallet, room)
   var portions = List<Portion>()
@@ -149,11 +151,25 @@ fn divide(lot: Lot, bidders: [Bidder], partners: [Size], price: Price) -> List<P
         and bidders[portion.instruction].can_buy(lot, portion.sacks, price.units)
     }
 
+    invariant every turn, partner in partners {
+      sacks_dealt(portions, partner)
+        == if turn < at { dealt[turn] * lot.sacks_per_pallet } else { 0 }
+    }
+
     if count > 0 {
       portions.push(Portion { instruction: partners[at], sacks: count * lot.sacks_per_pallet })
     }
   }
 
+  proof turns_are_even(
+    lot,
+    bidders,
+    partners,
+    price.units,
+    room,
+    dealt,
+    partners.map(at => sacks_dealt(portions, at)),
+  )
   portions
 }
 
@@ -208,5 +224,13 @@ pub fn sell(lot: Lot, bidders: [Bidder], splits: [List<Size>] = []) -> Verdict {
   price = hammer_price(lot.reserve, top.price, next?.price)
   sold = winners.map(winner => winner.priced(lot, price))
   prove rivals(bidders, sold) == losers
+  prove every at: Int { sacks_won(sold, at) == sacks_dealt(winners, at) }
+  prove if top.party is :partners(split) {
+    splits[split].map(at => sacks_won(sold, at))
+      == splits[split].map(at => sacks_dealt(winners, at))
+  }
+
+  prove is_top_bid(lot, bidders, splits, top.price.units)
+  prove goes_to(lot, bidders, splits, top.party, top.price.units, sold)
   :sold(price, sold)
 }

@@ -61,11 +61,73 @@ spec fn is_first_taker(
   }
 }
 
-spec fn goes_to(splits: [List<Size>], party: Party, shares: [Share]) -> Bool {
+spec fn goes_to(
+  lot: Lot,
+  bidders: [Bidder],
+  splits: [List<Size>],
+  party: Party,
+  cents: Int,
+  shares: [Share],
+) -> Bool {
   match party {
     :alone(at) => shares.size == 1 and shares[0].instruction == at
-    :partners(at) => at < splits.size
-      and every share in shares { splits[at].has(share.instruction) }
+    :partners(at) => splits.get(at) is some(partners)
+      and (every share in shares { partners.has(share.instruction) })
+      and is_even(
+        lot,
+        bidders,
+        partners,
+        cents,
+        partners.map(partner => sacks_won(shares, partner)),
+      )
+  }
+}
+
+pub spec fn sacks_won(shares: [Share], at: Int) -> Int {
+  shares.sum(share => if share.instruction == at { share.sacks } else { 0 })
+}
+
+spec fn sacks_dealt(portions: [Portion], at: Int) -> Int {
+  portions.sum(portion => if portion.instruction == at { portion.sacks } else { 0 })
+}
+
+// A partner who could take another pallet at this price got as many sacks as any other, except that
+// those named earlier may be a pallet ahead.
+spec fn is_even(lot: Lot, bidders: [Bidder], partners: [Size], cents: Int, got: [Int]) -> Bool {
+  opaque
+  got.size == partners.size and every at, partner in partners {
+    one_more = got[at] + lot.sacks_per_pallet
+    if bidders.get(partner) is some(bidder) and bidder.can_buy(lot, one_more, cents) {
+      every other, sacks in got {
+        sacks <= if other < at { one_more } else { got[at] }
+      }
+    }
+  }
+}
+
+proof fn turns_are_even(
+  lot: Lot,
+  bidders: [Bidder],
+  partners: [Size],
+  cents: Int,
+  room: [Amount],
+  dealt: [Amount],
+  got: [Int],
+) {
+  require cents >= 1 and room.size == partners.size and got.size == partners.size
+  require pallets.is_dealt_in_turn(room, dealt)
+  require every at, partner in partners {
+    partner < bidders.size
+      and room[at] == bidders[partner].most_pallets(lot, cents)
+      and got[at] == dealt[at] * lot.sacks_per_pallet
+  }
+
+  claim is_even(lot, bidders, partners, cents, got)
+
+  prove every at, partner in partners {
+    if bidders[partner].can_buy(lot, got[at] + lot.sacks_per_pallet, cents) { dealt[at] < room[at] }
+  } by {
+    prove bidders[partner].can_buy(lot, (dealt[at] + 1) * lot.sacks_per_pallet, cents)
   }
 }
 
@@ -134,7 +196,7 @@ pub spec fn is_won_by_top_bid(
   is_first = any top: Int, party: Party {
     is_top_bid(lot, bidders, splits, top)
       and is_first_taker(lot, bidders, splits, party, top)
-      and goes_to(splits, party, shares)
+      and goes_to(lot, bidders, splits, party, top, shares)
   }
 
   is_first and every cents: Int {

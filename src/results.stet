@@ -1,7 +1,9 @@
 // An auction's results, in the names that people know: who bought what, and what was left over.
+part results_terms
+
 import json { Json }
 import ./auction { Balance }
-import ./bidding { Share }
+import ./bidding { Share, Verdict }
 import ./sale { Instruction, Lot, Money, Price, Sale }
 
 pub data Results { sold: List<Sold>, unsold: List<Unsold>, unfilled: List<Unfilled> }
@@ -24,9 +26,21 @@ pub Results is Json
 
 // Runs the auction.
 pub fn Results.of(sale: Sale) -> Results {
+  claim never panics
+  claim terminates
+  claim lists_verdicts(sale, auction.run(sale).verdicts, result.sold, result.unsold)
+
+  // No lot is left out or listed twice.
+  claim every lot in sale.lots { times_listed(result.sold, result.unsold, lot.number) == 1 }
+
   outcome = auction.run(sale)
   var results = Results { sold: [], unsold: [], unfilled: [] }
   for at, lot in sale.lots {
+    invariant lists_verdicts(sale, outcome.verdicts[..at], results.sold, results.unsold)
+    invariant every other, each in sale.lots {
+      times_listed(results.sold, results.unsold, each.number) == if other < at { 1 } else { 0 }
+    }
+
     match outcome.verdicts[at] {
       :sold(price, shares) => {
         purchases = shares.map(share => purchase(sale, share))

@@ -2,9 +2,11 @@
 part of auction
 
 // What one lot added to an instruction's totals, or to a buyer's.
-spec fn lots_won(shares: [Share], at: Int) -> Int { shares.count(share => share.instruction == at) }
+pub spec fn lots_won(shares: [Share], at: Int) -> Int {
+  shares.count(share => share.instruction == at)
+}
 
-spec fn cents_spent(shares: [Share], at: Int) -> Int {
+pub spec fn cents_spent(shares: [Share], at: Int) -> Int {
   shares.sum(share => if share.instruction == at { share.cost.units } else { 0 })
 }
 

@@ -2,8 +2,8 @@
 part results_terms
 
 import json { Json }
-import ./auction { Balance }
-import ./bidding { Share, Verdict }
+import ./auction { Balance, cents_spent, lots_won }
+import ./bidding { Share, Verdict, sacks_won }
 import ./sale { Instruction, Lot, Money, Price, Sale }
 
 pub data Results { sold: List<Sold>, unsold: List<Unsold>, unfilled: List<Unfilled> }
@@ -33,6 +33,8 @@ pub fn Results.of(sale: Sale) -> Results {
   // No lot is left out or listed twice.
   claim every lot in sale.lots { times_listed(result.sold, result.unsold, lot.number) == 1 }
 
+  claim lists_unfilled(sale.instructions, result.sold, result.unfilled)
+
   outcome = auction.run(sale)
   var results = Results { sold: [], unsold: [], unfilled: [] }
   for at, lot in sale.lots {
@@ -41,9 +43,12 @@ pub fn Results.of(sale: Sale) -> Results {
       times_listed(results.sold, results.unsold, each.number) == if other < at { 1 } else { 0 }
     }
 
+    invariant have_same_totals(sale, outcome.verdicts[..at], results.sold)
+
     match outcome.verdicts[at] {
       :sold(price, shares) => {
         purchases = shares.map(share => purchase(sale, share))
+        proof names_give_same_totals(sale, shares, purchases)
         results.sold.push(Sold { lot, price, purchases })
       }
       :below_reserve(best_bid) => results.unsold.push(Unsold { lot, best_bid })
@@ -51,7 +56,13 @@ pub fn Results.of(sale: Sale) -> Results {
     }
   }
 
+  spec sold = results.sold
+  spec unsold = results.unsold
   for at, balance in outcome.balances {
+    invariant results.sold == sold and results.unsold == unsold
+    invariant lists_unfilled(sale.instructions[..at], sold, results.unfilled)
+
+    prove balance.is_filled() != is_short(sale.instructions[at], sold)
     if not balance.is_filled() {
       results.unfilled.push(unfilled(sale.instructions[at], balance))
     }

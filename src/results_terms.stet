@@ -20,12 +20,16 @@ spec fn count_sold(verdicts: [Verdict]) -> Int { verdicts.count(each => each is 
 
 spec fn Sold.shows(self, sale: Sale, lot: Lot, verdict: Verdict) -> Bool {
   :sold(price, shares) = verdict else return false
-  @lot == lot and @price == price and @purchases.size == shares.size and every at, share in shares {
+  @lot == lot and @price == price and are_purchases_of(sale, shares, @purchases)
+}
+
+spec fn are_purchases_of(sale: Sale, shares: [Share], purchases: [Purchase]) -> Bool {
+  purchases.size == shares.size and every at, share in shares {
     sale.instructions.get(share.instruction) is some(winner)
-      and @purchases[at].buyer == winner.buyer
-      and @purchases[at].instruction == winner.id
-      and @purchases[at].sacks == share.sacks
-      and @purchases[at].cost == share.cost
+      and purchases[at].buyer == winner.buyer
+      and purchases[at].instruction == winner.id
+      and purchases[at].sacks == share.sacks
+      and purchases[at].cost == share.cost
   }
 }
 
@@ -39,4 +43,62 @@ spec fn Unsold.shows(self, lot: Lot, verdict: Verdict) -> Bool {
 
 spec fn times_listed(sold: [Sold], unsold: [Unsold], number: Int) -> Int {
   sold.count(each => each.lot.number == number) + unsold.count(each => each.lot.number == number)
+}
+
+// What one lot's purchases add to an instruction's totals, going by the id that they show.
+spec fn sacks_bought(purchases: [Purchase], id: Str) -> Int {
+  purchases.sum(each => if each.instruction == id { each.sacks } else { 0 })
+}
+
+spec fn lots_bought(purchases: [Purchase], id: Str) -> Int {
+  purchases.count(each => each.instruction == id)
+}
+
+spec fn cents_paid(purchases: [Purchase], id: Str) -> Int {
+  purchases.sum(each => if each.instruction == id { each.cost.units } else { 0 })
+}
+
+// The instruction got fewer sacks than it asked for, and could still have had another lot.
+spec fn is_short(instruction: Instruction, sold: [Sold]) -> Bool {
+  sold.sum(each => sacks_bought(each.purchases, instruction.id)) < instruction.sacks
+    and if instruction.max_lots is some(most) {
+      sold.sum(each => lots_bought(each.purchases, instruction.id)) < most
+    }
+}
+
+// The unfilled list has an entry for each instruction that's short and no others, in their order.
+spec fn lists_unfilled(instructions: [Instruction], sold: [Sold], entries: [Unfilled]) -> Bool {
+  short = instructions.filter(instruction => is_short(instruction, sold))
+  entries.size == short.size and every at, entry in entries { entry.shows(short[at], sold) }
+}
+
+spec fn Unfilled.shows(self, instruction: Instruction, sold: [Sold]) -> Bool {
+  spent = sold.sum(each => cents_paid(each.purchases, instruction.id))
+  @instruction == instruction.id
+    and @buyer == instruction.buyer
+    and @sacks_wanted == instruction.sacks
+    and @sacks_bought == sold.sum(each => sacks_bought(each.purchases, instruction.id))
+    and @budget_left.units == instruction.budget.units - spent
+}
+
+// Adding up the results by name gives the same totals as adding up the verdicts by position.
+spec fn have_same_totals(sale: Sale, verdicts: [Verdict], sold: [Sold]) -> Bool {
+  every at, instruction in sale.instructions {
+    id = instruction.id
+    sold.sum(each => sacks_bought(each.purchases, id))
+        == verdicts.sum(each => sacks_won(each.shares(), at))
+      and sold.sum(each => lots_bought(each.purchases, id))
+        == verdicts.sum(each => lots_won(each.shares(), at))
+      and sold.sum(each => cents_paid(each.purchases, id))
+        == verdicts.sum(each => cents_spent(each.shares(), at))
+  }
+}
+
+proof fn names_give_same_totals(sale: Sale, shares: [Share], purchases: [Purchase]) {
+  require are_purchases_of(sale, shares, purchases)
+  claim every at, instruction in sale.instructions {
+    sacks_bought(purchases, instruction.id) == sacks_won(shares, at)
+      and lots_bought(purchases, instruction.id) == lots_won(shares, at)
+      and cents_paid(purchases, instruction.id) == cents_spent(shares, at)
+  }
 }

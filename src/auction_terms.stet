@@ -10,7 +10,7 @@ pub spec fn cents_spent(shares: [Share], at: Int) -> Int {
   shares.sum(share => if share.instruction == at { share.cost.units } else { 0 })
 }
 
-spec fn cents_billed(sale: Sale, shares: [Share], buyer: Int) -> Int {
+pub spec fn cents_billed(sale: Sale, shares: [Share], buyer: Int) -> Int {
   shares.sum(share => if sale.buyer_of.get(share.instruction) == buyer {
     share.cost.units
   } else {
@@ -38,7 +38,7 @@ spec fn Ledger.covers(self, sale: Sale, share: Share) -> Bool {
 }
 
 // The rules that can be checked on one lot's result, against the papers alone.
-spec fn is_as_instructed(sale: Sale, lot: Lot, verdict: Verdict) -> Bool {
+pub spec fn is_as_instructed(sale: Sale, lot: Lot, verdict: Verdict) -> Bool {
   :sold(price, shares) = verdict else return true
   price >= lot.reserve
     and bidding.is_exact_division(lot, shares)

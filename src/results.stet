@@ -2,7 +2,7 @@
 part results_terms
 
 import json { Json }
-import ./auction { Balance, cents_spent, lots_won }
+import ./auction { Balance, cents_billed, cents_spent, lots_won }
 import ./bidding { Share, Verdict, sacks_won }
 import ./sale { Instruction, Lot, Money, Price, Sale }
 
@@ -35,6 +35,15 @@ pub fn Results.of(sale: Sale) -> Results {
 
   claim lists_unfilled(sale.instructions, result.sold, result.unfilled)
 
+  // These are what a grower or a buyer could check, with just the papers and the results.
+  claim every entry in result.sold { entry.keeps_to_papers(sale) }
+  claim every instruction in sale.instructions { is_within_limits(instruction, result.sold) }
+  claim every buyer in sale.buyers {
+    if buyer.spending_limit is some(limit) {
+      result.sold.sum(each => cents_owed(each.purchases, buyer.name)) <= limit.units
+    }
+  }
+
   outcome = auction.run(sale)
   var results = Results { sold: [], unsold: [], unfilled: [] }
   for at, lot in sale.lots {
@@ -44,11 +53,13 @@ pub fn Results.of(sale: Sale) -> Results {
     }
 
     invariant have_same_totals(sale, outcome.verdicts[..at], results.sold)
+    invariant every entry in results.sold { entry.keeps_to_papers(sale) }
 
     match outcome.verdicts[at] {
       :sold(price, shares) => {
         purchases = shares.map(share => purchase(sale, share))
         proof names_give_same_totals(sale, shares, purchases)
+        proof entry_keeps_to_papers(sale, outcome.verdicts[at], Sold { lot, price, purchases })
         results.sold.push(Sold { lot, price, purchases })
       }
       :below_reserve(best_bid) => results.unsold.push(Unsold { lot, best_bid })

@@ -45,7 +45,7 @@ spec fn times_listed(sold: [Sold], unsold: [Unsold], number: Int) -> Int {
   sold.count(each => each.lot.number == number) + unsold.count(each => each.lot.number == number)
 }
 
-// What one lot's purchases add to an instruction's totals, going by the id that they show.
+// What one lot's purchases add to an instruction's totals or a buyer's, going by the names shown.
 spec fn sacks_bought(purchases: [Purchase], id: Str) -> Int {
   purchases.sum(each => if each.instruction == id { each.sacks } else { 0 })
 }
@@ -56,6 +56,49 @@ spec fn lots_bought(purchases: [Purchase], id: Str) -> Int {
 
 spec fn cents_paid(purchases: [Purchase], id: Str) -> Int {
   purchases.sum(each => if each.instruction == id { each.cost.units } else { 0 })
+}
+
+spec fn cents_owed(purchases: [Purchase], buyer: Str) -> Int {
+  purchases.sum(each => if each.buyer == buyer { each.cost.units } else { 0 })
+}
+
+spec fn is_within_limits(instruction: Instruction, sold: [Sold]) -> Bool {
+  id = instruction.id
+  sold.sum(each => sacks_bought(each.purchases, id)) <= instruction.sacks
+    and sold.sum(each => cents_paid(each.purchases, id)) <= instruction.budget.units
+    and if instruction.max_lots is some(most) {
+      sold.sum(each => lots_bought(each.purchases, id)) <= most
+    }
+}
+
+spec fn Sold.keeps_to_papers(self, sale: Sale) -> Bool {
+  opaque
+  @price >= @lot.reserve
+    and @purchases.sum(each => each.sacks) == @lot.sacks
+    and (@purchases.size == 1 or @is_split_as_agreed(sale))
+    and every each in @purchases {
+      each.sacks >= 1
+        and each.cost.units == each.sacks * @lot.kg_per_sack * @price.units
+        and each.was_asked_for(sale, @lot, @price)
+    }
+}
+
+// The lot went in whole pallets, to instructions whose ids are all in one of the papers' splits.
+spec fn Sold.is_split_as_agreed(self, sale: Sale) -> Bool {
+  any ids in sale.written_splits {
+    every each in @purchases {
+      ids.any(id => id == each.instruction) and each.sacks % @lot.sacks_per_pallet == 0
+    }
+  }
+}
+
+spec fn Purchase.was_asked_for(self, sale: Sale, lot: Lot, price: Price) -> Bool {
+  any instruction in sale.instructions {
+    instruction.id == @instruction
+      and instruction.buyer == @buyer
+      and instruction.describes(lot)
+      and price <= instruction.max_price
+  }
 }
 
 // The instruction got fewer sacks than it asked for, and could still have had another lot.
@@ -83,7 +126,12 @@ spec fn Unfilled.shows(self, instruction: Instruction, sold: [Sold]) -> Bool {
 
 // Adding up the results by name gives the same totals as adding up the verdicts by position.
 spec fn have_same_totals(sale: Sale, verdicts: [Verdict], sold: [Sold]) -> Bool {
-  every at, instruction in sale.instructions {
+  do_buyers_agree = every at, buyer in sale.buyers {
+    sold.sum(each => cents_owed(each.purchases, buyer.name))
+      == verdicts.sum(each => cents_billed(sale, each.shares(), at))
+  }
+
+  do_buyers_agree and every at, instruction in sale.instructions {
     id = instruction.id
     sold.sum(each => sacks_bought(each.purchases, id))
         == verdicts.sum(each => sacks_won(each.shares(), at))
@@ -101,4 +149,14 @@ proof fn names_give_same_totals(sale: Sale, shares: [Share], purchases: [Purchas
       and lots_bought(purchases, instruction.id) == lots_won(shares, at)
       and cents_paid(purchases, instruction.id) == cents_spent(shares, at)
   }
+
+  claim every at, buyer in sale.buyers {
+    cents_owed(purchases, buyer.name) == cents_billed(sale, shares, at)
+  }
+}
+
+proof fn entry_keeps_to_papers(sale: Sale, verdict: Verdict, entry: Sold) {
+  require auction.is_as_instructed(sale, entry.lot, verdict)
+    and entry.shows(sale, entry.lot, verdict)
+  claim entry.keeps_to_papers(sale)
 }

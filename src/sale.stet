@@ -131,6 +131,7 @@ pub type Sale {
   }
 
 pub fn Sale.new(papers: Papers) -> Sale fails Mistake {
+  claim succeeds == is_in_order(papers)
   claim if succeeds {
     result.lots == papers.lots
       and result.buyers == papers.buyers
@@ -156,27 +157,41 @@ pub fn Sale.new(papers: Papers) -> Sale fails Mistake {
 pub fn Sale.from_json(source: [u8]) -> Sale { Sale.new(json.decode_strict<Papers>(source)) }
 
 fn check_repeats(papers: Papers) fails Mistake {
-  claim if succeeds {
-    has_no_repeats(papers.lots, papers.buyers, papers.instructions)
-  }
+  claim succeeds == has_no_repeats(papers.lots, papers.buyers, papers.instructions)
 
   var numbers = Set<Int>(), names = Set<Text>(), ids = Set<Text>()
-  for lot in papers.lots {
+  for at, lot in papers.lots {
+    invariant every number: Int {
+      numbers.has(number) == any seen in 0..at { papers.lots[seen].number == number }
+    }
+
     if not numbers.add(lot.number) { fail :repeated_lot(lot.number) }
   }
 
-  for buyer in papers.buyers {
+  for at, buyer in papers.buyers {
+    invariant every name: Text {
+      names.has(name) == any seen in 0..at { papers.buyers[seen].name == name }
+    }
+
     if not names.add(buyer.name) { fail :repeated_buyer(buyer.name) }
   }
 
-  for instruction in papers.instructions {
+  for at, instruction in papers.instructions {
+    invariant every id: Text {
+      ids.has(id) == any seen in 0..at { papers.instructions[seen].id == id }
+    }
+
     if not ids.add(instruction.id) { fail :repeated_instruction(instruction.id) }
   }
 }
 
 fn garden_names(papers: Papers) -> List<Name> {
+  claim result == gardens_in(papers.lots, papers.instructions)
+
   var names: List<Name> = papers.lots.map(lot => lot.garden)
-  for instruction in papers.instructions {
+  for at, instruction in papers.instructions {
+    invariant names == gardens_in(papers.lots, papers.instructions[..at])
+
     if instruction.gardens is some(gardens) { names.extend(gardens) }
   }
 
@@ -185,8 +200,15 @@ fn garden_names(papers: Papers) -> List<Name> {
 
 // Names are compared exactly, so an order for "pf1" would silently miss every lot of "PF1".
 fn check_spellings(names: [Name]) fails Mistake {
+  claim succeeds == have_one_spelling(names)
+
   var spellings = Map<Text, Text>()
-  for name in names {
+  for at, name in names {
+    invariant every seen in names[..at] { spellings.get(unicode.name_key(seen)) == seen }
+    invariant every key, spelling in spellings {
+      any seen in names[..at] { seen == spelling and unicode.name_key(seen) == key }
+    }
+
     first = spellings.get_or_insert(unicode.name_key(name), name)
     if first != name { fail :two_spellings(first, name) }
   }
@@ -194,6 +216,10 @@ fn check_spellings(names: [Name]) fails Mistake {
 
 // A mistyped number would otherwise lose the buyer a bid, and nobody would know why.
 fn check_named_lots(lots: [Lot], instructions: [Instruction]) fails Mistake {
+  claim if are_distinct(lots.map(lot => lot.number)) {
+    succeeds == every each in instructions { each.names_only_suitable(lots) }
+  }
+
   catalog = Map.of(lots, lot => (lot.number, lot))
   for instruction in instructions {
     numbers = instruction.lots else continue
@@ -210,6 +236,8 @@ fn find_buyers(buyers: [Buyer], instructions: [Instruction]) -> List<Size> fails
       buyer < buyers.size and buyers[buyer].name == instructions[at].buyer
     }
   }
+
+  claim succeeds == every each in instructions { buyers.any(buyer => buyer.name == each.buyer) }
 
   var found = List<Size>()
   for instruction in instructions {
@@ -230,8 +258,14 @@ fn find_partners(instructions: [Instruction], ids: [Name]) -> List<Size> fails M
     }
   }
 
+  claim succeeds == can_split(instructions, ids)
+
   var partners = List<Size>()
-  for id in ids {
+  for done, id in ids {
+    invariant partners.size == done and every at, partner in partners {
+      instructions.find_where(each => each.id == ids[at]) == partner
+    }
+
     position = instructions.find_where(each => each.id == id) else fail :unknown_partner(id)
     joining = instructions[position]
     for partner in partners {

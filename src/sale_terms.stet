@@ -28,3 +28,47 @@ pub spec fn are_positions_of(instructions: [Instruction], positions: [Size], ids
     position < instructions.size and instructions[position].id == ids[at]
   }
 }
+
+// The papers have none of the mistakes for which a sale is refused.
+spec fn is_in_order(papers: Papers) -> Bool {
+  Papers { lots, buyers, instructions, splits } = papers
+  has_no_repeats(lots, buyers, instructions)
+    and have_one_spelling(buyers.map(buyer => buyer.name))
+    and have_one_spelling(lots.map(lot => lot.grade) + instructions.map(each => each.grade))
+    and have_one_spelling(gardens_in(lots, instructions))
+    and (every each in instructions { each.names_only_suitable(lots) })
+    and (every each in instructions { buyers.any(buyer => buyer.name == each.buyer) })
+    and every ids in splits { can_split(instructions, ids) }
+}
+
+spec fn gardens_in(lots: [Lot], instructions: [Instruction]) -> [Name] {
+  lots.map(lot => lot.garden) + instructions.flat_map(each => each.named_gardens())
+}
+
+spec fn Instruction.named_gardens(self) -> [Name] {
+  if @gardens is some(gardens) { gardens } else { [] }
+}
+
+spec fn have_one_spelling(names: [Name]) -> Bool {
+  every first in names {
+    every second in names {
+      first == second or unicode.name_key(first) != unicode.name_key(second)
+    }
+  }
+}
+
+spec fn Instruction.names_only_suitable(self, catalog: [Lot]) -> Bool {
+  numbers = @lots else return true
+  every number in numbers { catalog.any(lot => lot.number == number and @describes(lot)) }
+}
+
+// The ids are those of instructions for one grade, each from a different buyer.
+spec fn can_split(instructions: [Instruction], ids: [Name]) -> Bool {
+  every j in 0..ids.size {
+    instructions.find_where(each => each.id == ids[j]) is some(second) and every i in 0..j {
+      instructions.find_where(each => each.id == ids[i]) is some(first)
+        and instructions[first].buyer != instructions[second].buyer
+        and instructions[first].grade == instructions[second].grade
+    }
+  }
+}

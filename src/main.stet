@@ -24,6 +24,14 @@ fn report_error(exit_code: u8, message: Str) -> u8 {
 }
 
 fn main() -> u8 {
+  // What's printed is the results of the sale that was read, untouched.
+  claim if result == 0 {
+    every Sale.from_json(_) returned sale {
+      io.printed() == report.text(Results.of(sale)).bytes
+        or io.printed() == "{json.encode(Results.of(sale))}\n".bytes
+    }
+  }
+
   options = cli.read<Options>("teabids") catch e { return cli.report(e) }
   source = io.reader_or_stdin(options.file.path()).read_all() catch e {
     return report_error(unreadable_input, "{e}")

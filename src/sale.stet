@@ -132,12 +132,7 @@ pub type Sale {
 
 pub fn Sale.new(papers: Papers) -> Sale fails Mistake {
   claim succeeds == is_in_order(papers)
-  claim if succeeds {
-    result.lots == papers.lots
-      and result.buyers == papers.buyers
-      and result.instructions == papers.instructions
-      and result.written_splits == papers.splits
-  }
+  claim if succeeds { result.is_from(papers) }
 
   Papers { lots, buyers, instructions, .. } = papers
   check_repeats(papers)
@@ -154,7 +149,13 @@ pub fn Sale.new(papers: Papers) -> Sale fails Mistake {
 }
 
 // Unknown fields are refused, since a misspelled limit would otherwise be no limit.
-pub fn Sale.from_json(source: [u8]) -> Sale { Sale.new(json.decode_strict<Papers>(source)) }
+pub fn Sale.from_json(source: [u8]) -> Sale {
+  claim if succeeds {
+    json.decode_strict<Papers>(source) returns papers and result.is_from(papers)
+  }
+
+  Sale.new(json.decode_strict<Papers>(source))
+}
 
 fn check_repeats(papers: Papers) fails Mistake {
   claim succeeds == has_no_repeats(papers.lots, papers.buyers, papers.instructions)

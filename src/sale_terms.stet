@@ -29,6 +29,13 @@ pub spec fn are_positions_of(instructions: [Instruction], positions: [Size], ids
   }
 }
 
+spec fn Sale.is_from(self, papers: Papers) -> Bool {
+  @lots == papers.lots
+    and @buyers == papers.buyers
+    and @instructions == papers.instructions
+    and @written_splits == papers.splits
+}
+
 // The papers have none of the mistakes for which a sale is refused.
 spec fn is_in_order(papers: Papers) -> Bool {
   Papers { lots, buyers, instructions, splits } = papers

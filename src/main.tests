@@ -46,6 +46,36 @@ test "a mistake in the sale is named, and nothing is sold" with scenarios {
   })
 }
 
+test "each kind of mistake says which papers to mend" with scenarios {
+  (good, bad, message) = each(
+    (`"name": "Pwani Blends"`, `"name": "Baraka Teas"`, `buyer "Baraka Teas" is listed twice`),
+    ("baraka-2", "baraka-1", `two instructions have the id "baraka-1"`),
+    (
+      `"name": "Pwani Blends"`,
+      `"name": "Pwani"`,
+      `instruction "pwani-1" is from "Pwani Blends", who isn't a listed buyer`,
+    ),
+    (
+      `"nile-1",`,
+      `"nile-1", "lots": [99],`,
+      `instruction "nile-1" names lot 99, which isn't in the catalog`,
+    ),
+    (
+      `"Gitugi", "Milima"]`,
+      `"Gitugi"], "lots": [103]`,
+      `instruction "baraka-1" names lot 103, which is of another grade or garden`,
+    ),
+    ("Kapchorua", "MILIMA", `"Milima" is also spelled "MILIMA"`),
+    (`"pwani-1"]]`, `"pwani-3"]]`, `a split names "pwani-3", which isn't an instruction`),
+    (`"pwani-1"]]`, `"nile-1"]]`, `"nile-2" and "nile-1" can't split: they're from one buyer`),
+    (`"pwani-1"]]`, `"pwani-2"]]`, `"nile-2" and "pwani-2" can't split: their grades differ`),
+  )
+  with_tool(() => {
+    expect run_command("-", input: example_with(good, bad))
+      == CommandResult { exit_code: 1, stderr: "teabids: {message}\n" }
+  })
+}
+
 test "a missing file exits with 2" with scenarios {
   with_tool(() => {
     expect run_command("x")

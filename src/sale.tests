@@ -37,6 +37,13 @@ test "a grade, a garden or a buyer has one spelling" {
   expect Sale.new(twice) fails :two_spellings("B", "b")
 }
 
+test "an accent has one encoding, but a name without it is another name" {
+  joined = Lot { ..lot(1), garden: "G\u{129}thongo" }
+  apart = Lot { ..lot(2), garden: "Gi\u{303}thongo" }
+  expect Sale.new(papers([joined, apart], [])) fails :two_spellings(_, _)
+  expect Sale.new(papers([joined, Lot { ..lot(2), garden: "Githongo" }], [])) succeeds
+}
+
 test "a named lot has to be in the catalog, and be the tea that's asked for" {
   either = Instruction { ..order("A1", 3.00), lots: [1, 2] }
   expect either.asks_for(lot(2)) and not either.asks_for(lot(3))
@@ -84,6 +91,11 @@ test "a value that makes no sense is refused as it's read" {
     (`"A1"`, `" "`),
     (`["Milima"]`, "[]"),
     ("spending_limit", "spend_limit"),
+    ("5000", `5000, "budget": 6000`),
+    ("5000", `5000, "max_lots": 0`),
+    ("5000", `5000, "max_lot": 1`),
+    ("5000", `5000, "lots": []`),
+    (`"buyers"`, `"splits": [["A1"]], "buyers"`),
   )
   expect Sale.from_json(written.replace(good, bad)) fails json.Error { .. }
 }

@@ -29,5 +29,13 @@ expect_text err buyers
 expect_exit 2 "$PROGRAM" missing
 expect_text err 'no such file or folder'
 
+expect_exit 2 "$PROGRAM" --jsn "$examples/sale.json"
+expect_text err jsn
+
+if [ -w /dev/full ]; then
+  expect_exit 3 sh -c '"$@" > /dev/full' sh "$PROGRAM" "$examples/sale.json"
+  expect_text err 'the output is incomplete'
+fi
+
 expect_exit 0 "$PROGRAM" --help
 expect_text out usage

@@ -1,0 +1,30 @@
+import ./results { Purchase }
+import ./sale { Money, Price }
+import ./samples { lot }
+
+// The words of each line of a table, without its title and headings.
+fn rows_of(printed: Str) -> List<List<Text>> {
+  printed.lines()[2..].map(line => line.words().map(word => "{word}"))
+}
+
+// Reads an amount such as 1,234.50, which has to have two places.
+fn cents_in(cell: Str) -> Int? {
+  (whole, some(places)) = cell.cut('.') else return none
+  if places.size == 2 { "{whole.replace(",", "")}{places}".to_int() } else { none }
+}
+
+test "any price and cost read back to the cent" (price: Price, cost: Money) {
+  purchases = [Purchase { buyer: "A", instruction: "A1", sacks: 20, cost }]
+  row = rows_of(sold_table([Sold { lot: lot(7), price, purchases }]))[0]
+  expect row[..4] == ["7", "Kangaita", "PF1", "20"] and row[6..] == ["A", "A1"]
+  expect cents_in(row[4]) == price.units and cents_in(row[5]) == cost.units
+}
+
+test "every unsold lot has a row, which says if it had no bid" {
+  unsold = [
+    Unsold { lot: lot(9), best_bid: none },
+    Unsold { lot: lot(2, 60, 3.10), best_bid: 0.05 },
+  ]
+  expect rows_of(unsold_table(unsold)).map(row => row.join(" "))
+    == ["9 Kangaita PF1 40 2.00 none", "2 Kangaita PF1 60 3.10 0.05"]
+}

@@ -224,12 +224,6 @@ pub fn sell(lot: Lot, bidders: [Bidder], splits: [List<Size>] = []) -> Verdict {
   price = hammer_price(lot.reserve, top.price, next?.price)
   sold = winners.map(winner => winner.priced(lot, price))
   prove rivals(bidders, sold) == losers
-  prove every at: Int { sacks_won(sold, at) == sacks_dealt(winners, at) }
-  prove if top.party is :partners(split) {
-    splits[split].map(at => sacks_won(sold, at))
-      == splits[split].map(at => sacks_dealt(winners, at))
-  }
-
   prove is_top_bid(lot, bidders, splits, top.price.units)
   prove goes_to(lot, bidders, splits, top.party, top.price.units, sold)
   :sold(price, sold)

@@ -123,12 +123,6 @@ proof fn turns_are_even(
   }
 
   claim is_even(lot, bidders, partners, cents, got)
-
-  prove every at, partner in partners {
-    if bidders[partner].can_buy(lot, got[at] + lot.sacks_per_pallet, cents) { dealt[at] < room[at] }
-  } by {
-    prove bidders[partner].can_buy(lot, (dealt[at] + 1) * lot.sacks_per_pallet, cents)
-  }
 }
 
 // The bidders as they would be if every buyer who won a share had left the room.

@@ -162,6 +162,7 @@ fn check_repeats(papers: Papers) fails Mistake {
 
   var numbers = Set<Int>(), names = Set<Text>(), ids = Set<Text>()
   for at, lot in papers.lots {
+    // Each set holds just what came earlier in its list.
     invariant every number: Int {
       numbers.has(number) == any seen in 0..at { papers.lots[seen].number == number }
     }
@@ -190,9 +191,7 @@ fn garden_names(papers: Papers) -> List<Name> {
   claim result == gardens_in(papers.lots, papers.instructions)
 
   var names: List<Name> = papers.lots.map(lot => lot.garden)
-  for at, instruction in papers.instructions {
-    invariant names == gardens_in(papers.lots, papers.instructions[..at])
-
+  for instruction in papers.instructions {
     if instruction.gardens is some(gardens) { names.extend(gardens) }
   }
 

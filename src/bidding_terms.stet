@@ -105,6 +105,7 @@ spec fn is_even(lot: Lot, bidders: [Bidder], partners: [Size], cents: Int, got: 
   }
 }
 
+// Pallets that were dealt in turn make shares whose sacks are even.
 proof fn turns_are_even(
   lot: Lot,
   bidders: [Bidder],

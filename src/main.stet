@@ -24,7 +24,8 @@ fn report_error(exit_code: u8, message: Str) -> u8 {
 }
 
 fn main() -> u8 {
-  // What's printed is the results of the sale that was read, untouched.
+  // What's printed is the results of the sale that was read, untouched. Which input is read, which
+  // form is chosen and how it's laid out are only tested.
   claim if result == 0 {
     every Sale.from_json(_) returned sale {
       io.printed() == report.text(Results.of(sale)).bytes

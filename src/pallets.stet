@@ -26,10 +26,14 @@ pub fn deal(pallets: Amount, room: [Amount]) -> List<Amount> {
       invariant dealt.size == room.size and dealt.sum() + left == pallets
       invariant every other, count in dealt { count <= room[other] }
       invariant every later in at..room.size { dealt[later] == before[later] }
+
+      // The pallets can only run out partway through a single round, and never before it starts.
       invariant rounds == 1
         or left >= rounds * range_list(at, room.size).count(later => before[later] < room[later])
       invariant left < left_before
         or (left == left_before and every done in 0..at { before[done] == room[done] })
+
+      // Each partner so far got their full turn, unless the pallets ran out before it.
       invariant every done in 0..at {
         dealt[done] == min(before[done] + rounds, room[done])
           or (rounds == 1

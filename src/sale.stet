@@ -114,6 +114,8 @@ pub type Sale {
   pub readonly instructions: List<Instruction>,
   pub readonly buyer_of: List<Size>,      // The buyer who left each instruction.
   pub readonly splits: List<List<Size>>,  // The instructions in each split.
+
+  // The same splits as the papers wrote them, so that claims can go by the ids.
   pub readonly written_splits: ProofOnly<List<Split>>,
 }
   claim has_no_repeats(@lots, @buyers, @instructions)

@@ -17,6 +17,8 @@ SPEC.md is a short brief, and leaves these open. Each has the answer that the pr
 4. The highest bid wins, and a lot stays unsold only if nobody, alone or in an agreed split, can take it at its reserve.
 5. A winner pays only what's needed to meet the reserve and beat the next valid bid.
 6. The sacks in a sold lot add up exactly, and each share of a split lot is whole pallets.
+7. A lot is only divided among the instructions that one split names.
+8. The results list each lot once, and list exactly the instructions that are unfilled.
 
 ## Other rules
 - A split carries on without partners who are filled, priced out or don't want the lot, as long as the rest can take all of it.

@@ -64,15 +64,30 @@ fn main() {
 ```
 
 ## What's proved, and what's tested
-Proved of every whole sale (`auction.run`):
-- No lot sells below its reserve.
+Proved of the papers (`Sale.new`):
+- They're refused exactly when they disagree: a repeated lot number, buyer or id, two spellings of a name, an unlisted buyer, a named lot that's missing or unsuitable, or a split that isn't of different buyers' instructions for one grade.
+- Otherwise the sale has just the lots, buyers and instructions that were written, and each split has the instructions whose ids it names, all in the same order.
+
+Proved of each lot in a whole sale (`auction.run`), where each instruction that asks for the lot bids with all that its papers and the earlier lots leave it:
+- The lot sells exactly when someone, alone or in a split, can take it at the reserve. Otherwise its best bid is the highest that anyone could make, or none if nobody could bid a cent.
+- The highest bid wins. In a tie, a single instruction beats a split, and otherwise the first listed wins.
+- A cent less would miss the reserve or leave a rival bidding, and every rival is beaten unless there's a tie. Rivals are the buyers who won none of the lot.
+- A partner who could take another pallet at the split's bid has as many as any other, except that those named earlier may have one more.
+
+Proved of the results (`Results.of`), by the names and numbers in them:
+- Each lot is listed once, as sold or unsold, with the buyers, sacks, price or best bid that the auction gave it. Both lists are in the catalog's order.
+- No lot sells below its reserve, and nobody gets a grade, garden or lot that their instruction didn't ask for.
 - Nobody exceeds an instruction's price, sacks, lots or budget, or a buyer's spending limit.
-- A sold lot's sacks add up exactly, a split lot's shares are whole pallets, and each share costs its weight times the price.
-- The auction never overflows or panics, however large the numbers.
+- A sold lot's sacks add up exactly, and each share costs its weight times the price. A lot is only divided in whole pallets, among instructions that one of the papers' splits names.
+- The unfilled list is exactly the instructions that reached neither their sacks nor their `max_lots`, in order, with what each bought and what's left of its budget.
+- Working them out always ends, and never overflows or panics, however large the numbers. That doesn't cover running out of memory.
 
-Proved of each lot, given the sacks and money that each instruction can put toward it (`bidding.sell`):
-- It sells exactly when someone, alone or in a split, can take it at the reserve, and is only divided among agreed partners.
-- Nobody could have bid more than the winners could.
-- A cent less would miss the reserve or leave a rival bidding, and every rival is beaten unless there's a tie.
+Proved of the command: if it reads a sale and exits with 0, it has printed that sale's results, as tables or as JSON, and nothing else.
 
-Only tested, by examples and against a slow model of the whole auction: which lots an instruction asks for, that it bids with all that it has left, who wins a tie, how evenly pallets are dealt, the best bid shown for an unsold lot, and putting names to the results. Reading the papers and printing the results are tested by examples. A script audits a sale of 10,000 lots, 10,000 instructions and 1,000 splits, which runs in under two seconds.
+The proofs stop at text. These are only tested:
+- Reading the input, and turning its JSON into papers. Each value's range, such as a price of at least $0.01, is checked at run time as it's read.
+- Which spellings count as one name, which the code and the claim both leave to `unicode.name_key`, and which mistake a refusal names.
+- How the tables and the JSON are laid out, the order of a split lot's rows, the options and the exit codes.
+- Speed. A script audits a sale of 10,000 lots, 10,000 instructions and 1,000 splits, which runs in under two seconds.
+
+A claim could misstate a rule, so whole sales are also tested by examples, and against a slow model that shares no rule with the code or the claims. The terms that the claims use are mostly in the src/*_terms.stet files.

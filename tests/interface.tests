@@ -1,0 +1,48 @@
+// This file imports the library by name, so it sees only what a user does. It names each type that
+// goes into a sale or comes out of one.
+import json
+import teabids { Buyer, Instruction, Lot, Mistake, Papers, Sale, Split }
+import teabids { Count, Gardens, LotNumbers, Money, Name, Price, Usd }
+import teabids { Purchase, Results, Sold, Unfilled, Unsold }
+
+fn lot(number: Count, reserve: Price) -> Lot {
+  Lot { number, garden: "Milima", grade: "PF1", sacks: 40, kg_per_sack: 50, reserve }
+}
+
+fn order(buyer: Name, sacks: Count, budget: Money) -> Instruction {
+  gardens: Gardens = ["Milima"]
+  lots: LotNumbers = [1, 2]
+  Instruction { id: buyer, buyer, grade: "PF1", gardens, lots, sacks, max_price: 3, budget }
+}
+
+fn papers(split: Split) -> Papers {
+  Papers {
+    lots: [lot(1, 3.50), lot(2, 2.00)],
+    buyers: [Buyer { name: "A" }, Buyer { name: "B", spending_limit: Usd.units(250_000) }],
+    instructions: [order("A", 20, 5000), order("B", 30, 5000)],
+    splits: [split],
+  }
+}
+
+test "a user can write papers, in Stet or in JSON, and read every part of the results" {
+  written = papers(["A", "B"])
+  results = Results.of(Sale.new(written))
+  purchases = ["A", "B"].map(buyer => Purchase { buyer, instruction: buyer, sacks: 20, cost: 2000 })
+  expect results.sold == [Sold { lot: lot(2, 2.00), price: 2.00, purchases }]
+  expect results.unsold == [Unsold { lot: lot(1, 3.50), best_bid: 2.50 }]
+  expect results.unfilled == [
+    Unfilled {
+      instruction: "B",
+      buyer: "B",
+      sacks_wanted: 30,
+      sacks_bought: 20,
+      budget_left: 3000,
+    },
+  ]
+  expect Results.of(Sale.from_json(json.encode(written))) == results
+}
+
+test "a user can tell a mistake in the papers from unreadable JSON" {
+  expect Sale.from_json(json.encode(papers(["A", "C"]))) fails Mistake.unknown_partner("C")
+  expect Sale.from_json("[") fails json.Error { .. }
+}

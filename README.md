@@ -2,7 +2,7 @@
 
 A Stet library, and a small command, that run buyers' written instructions through a tea auction's catalog. They report prices, buyers, unsold lots and unfilled instructions.
 
-    stet build -o tmp/teabids
+    stet build src/teabids/main.stet -o tmp/teabids
     tmp/teabids examples/sale.json
 
 ```text
@@ -48,18 +48,16 @@ A sale is one JSON object, as in [examples/sale.json](examples/sale.json). Money
 For "lot 101 or 102, but not both", write `"lots": [101, 102], "max_lots": 1`.
 
 ## Using the library
-`Sale.new` or `Sale.from_json` checks the papers, and `Results.of` runs the auction. From a file in src/:
+Add it to your project with `stet add DIR tea/teabids`, where DIR is this folder. `Sale.new` or `Sale.from_json` checks the papers, and `Results.of` runs the auction. [teabids.stet](teabids.stet) lists all that you can import.
 
 ```stet
-import ./report
-import ./results { Results }
-import ./sale { Buyer, Instruction, Lot, Papers, Sale }
+import tea/teabids { Buyer, Instruction, Lot, Papers, Results, Sale }
 
 fn main() {
   lot = Lot { number: 1, garden: "Milima", grade: "PF1", sacks: 40, kg_per_sack: 68, reserve: 2.45 }
   order = Instruction { id: "a", buyer: "Nile", grade: "PF1", sacks: 80, max_price: 3, budget: 9000 }
   sale = Sale.new(Papers { lots: [lot], buyers: [Buyer { name: "Nile" }], instructions: [order] })
-  Console.print(report.text(Results.of(sale)))
+  Console.print(teabids.tables(Results.of(sale)))
 }
 ```
 

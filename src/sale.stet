@@ -151,7 +151,7 @@ pub fn Sale.new(papers: Papers) -> Sale fails Mistake {
 }
 
 // Unknown fields are refused, since a misspelled limit would otherwise be no limit.
-pub fn Sale.from_json(source: [u8]) -> Sale {
+pub fn Sale.from_json(source: [u8]) -> Sale fails Mistake | json.Error {
   claim if succeeds {
     json.decode_strict<Papers>(source) returns papers and result.is_from(papers)
   }

@@ -26,9 +26,8 @@ for n in range(10_000):
         max_price=rng.randint(180, 400) / 100, budget=sacks * rng.randint(120, 260))
 splits = [[f"order {n + step}" for step in (0, 4, 8)] for n in range(0, 9_000, 9)]
 
-with open("large.json", "w") as file:
-    json.dump(dict(lots=lots, buyers=buyers, instructions=list(orders.values()), splits=splits), file)
-results = json.loads(subprocess.check_output([os.environ["PROGRAM"], "--json", "large.json"]))
+sale = json.dumps(dict(lots=lots, buyers=buyers, instructions=list(orders.values()), splits=splits))
+results = json.loads(subprocess.check_output([os.environ["PROGRAM"], "--json", "-"], input=sale.encode()))
 
 
 def cents(dollars):

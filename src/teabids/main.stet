@@ -3,9 +3,7 @@ import cli
 import io
 import json
 import system
-import ./report
-import ./results { Results }
-import ./sale { Sale }
+import teabids { Results, Sale }
 
 // Runs buyers' standing instructions through a tea auction's catalog.
 data Options {
@@ -28,7 +26,7 @@ fn main() -> u8 {
   // form is chosen and how it's laid out are only tested.
   claim if result == 0 {
     every Sale.from_json(_) returned sale {
-      io.printed() == report.text(Results.of(sale)).bytes
+      io.printed() == teabids.tables(Results.of(sale)).bytes
         or io.printed() == "{json.encode(Results.of(sale))}\n".bytes
     }
   }
@@ -40,7 +38,7 @@ fn main() -> u8 {
 
   sale = Sale.from_json(source) catch e { return report_error(invalid_sale, "{e}") }
   results = Results.of(sale)
-  output = if options.as_json { "{json.encode(results)}\n" } else { report.text(results) }
+  output = if options.as_json { "{json.encode(results)}\n" } else { teabids.tables(results) }
   io.with_stdout(print => print(output)) catch e {
     return report_error(lost_output, "the output is incomplete: {e}")
   }

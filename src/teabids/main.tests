@@ -1,8 +1,8 @@
 // These tests run the real main on a simulated machine.
 import server/scenarios { CommandResult, run_command }
 
-const example: [u8] = embed "../examples/sale.json"
-const example_report: [u8] = embed "../examples/sale.out"
+const example: [u8] = embed "../../examples/sale.json"
+const example_report: [u8] = embed "../../examples/sale.out"
 
 fn with_tool(scene: fn()) {
   scenarios.run(main, autostart: false, files: [("sale.json", example.utf8_lossy())], scene)
@@ -95,5 +95,5 @@ test "damaged input never causes a panic" (position: u16, new_byte: u8?) {
   index = Int(position) % input.size
   if new_byte is some(byte) { input[index] = byte } else { input.truncate(index) }
   sale = Sale.from_json(input) catch _ { return }
-  _ = report.text(Results.of(sale))
+  _ = teabids.tables(Results.of(sale))
 }

@@ -44,6 +44,24 @@ test "an accent has one encoding, but a name without it is another name" {
   expect Sale.new(papers([joined, Lot { ..lot(2), garden: "Githongo" }], [])) succeeds
 }
 
+test "a difference that nobody can see doesn't make another grade or buyer" {
+  pasted = Instruction { ..order("A1", 3.00), grade: "PF1\u{200e}" }
+  expect Sale.new(papers([lot(1)], [pasted])) fails :two_spellings("PF1", "PF1\u{200e}")
+
+  var twice = papers([], [])
+  twice.buyers = [Buyer { name: "Nile Packers" }, Buyer { name: "Nile\u{a0}Packers" }]
+  expect Sale.new(twice) fails :two_spellings("Nile Packers", "Nile\u{a0}Packers")
+}
+
+test "an instruction that's entered twice is refused, even with a stray space in its id" {
+  twice = papers([lot(1), lot(2)], [order("A1", 3.00), order("A1 ", 3.00)])
+  expect Sale.new(twice) fails :two_spellings("A1", "A1 ")
+}
+
+test "a name with nothing to see is blank" {
+  expect Name.of(each("", " ", "\u{a0}", "\u{200b}", "\u{200e}", "\u{ad} \u{3164}")) is none
+}
+
 test "a named lot has to be in the catalog, and be the tea that's asked for" {
   either = Instruction { ..order("A1", 3.00), lots: [1, 2] }
   expect either.asks_for(lot(2)) and not either.asks_for(lot(3))

@@ -62,6 +62,56 @@ test "a name with nothing to see is blank" {
   expect Name.of(each("", " ", "\u{a0}", "\u{200b}", "\u{200e}", "\u{ad} \u{3164}")) is none
 }
 
+// Each pair of places where the papers can have the same name.
+type Places = lot_grades | order_grade | lot_gardens | order_garden | buyer_names | order_ids
+
+fn papers_naming(places: Places, first: Name, second: Name) -> Papers {
+  var both = papers([lot(1), lot(2)], [order("A1", 3.00), order("A2", 3.00)])
+  match places {
+    :lot_grades | :order_grade => both.lots[0].grade = first
+    :lot_gardens | :order_garden => both.lots[0].garden = first
+    :buyer_names => both.buyers[1].name = first
+    :order_ids => both.instructions[0].id = first
+  }
+
+  match places {
+    :lot_grades => both.lots[1].grade = second
+    :order_grade => both.instructions[1].grade = second
+    :lot_gardens => both.lots[1].garden = second
+    :order_garden => both.instructions[1].gardens = [second]
+    :buyer_names => both.buyers[2].name = second
+    :order_ids => both.instructions[1].id = second
+  }
+
+  both
+}
+
+const spaces: List<Text> = [" ", "  ", "\t", "\u{a0}", "\u{2009}", "\u{202f}", "\u{3000}"]
+
+const unseen: List<Char> = [
+  '\u{ad}', '\u{34f}', '\u{200b}', '\u{200d}', '\u{200e}', '\u{202a}', '\u{fe0f}', '\u{feff}',
+]
+
+test "no spacing or unseen character makes another name" (
+  places: Places,
+  space: u8,
+  marks: List<(u8, u8)>,
+) {
+  var chars = "Gi\u{303}thongo{spaces[Int(space) % spaces.size]}Estate".char_list()
+  for (at, mark) in marks {
+    chars.insert(Int(at) % (chars.size + 1), unseen[Int(mark) % unseen.size])
+  }
+
+  pasted = chars.map(char => "{char}").join("")
+  both = papers_naming(places, "G\u{129}thongo Estate", pasted)
+  expect Sale.new(both) fails :two_spellings("G\u{129}thongo Estate", _)
+}
+
+test "names that can be told apart are different names" {
+  other = each("Githongo Estates", "Githongo Estate 2", "GithongoEstate", "G\u{129}thongo Estate")
+  expect Sale.new(papers_naming(each(Places.all), "Githongo Estate", other)) succeeds
+}
+
 test "a named lot has to be in the catalog, and be the tea that's asked for" {
   either = Instruction { ..order("A1", 3.00), lots: [1, 2] }
   expect either.asks_for(lot(2)) and not either.asks_for(lot(3))

@@ -41,6 +41,7 @@ spec fn is_in_order(papers: Papers) -> Bool {
   Papers { lots, buyers, instructions, splits } = papers
   has_no_repeats(lots, buyers, instructions)
     and have_one_spelling(buyers.map(buyer => buyer.name))
+    and have_one_spelling(instructions.map(each => each.id))
     and have_one_spelling(lots.map(lot => lot.grade) + instructions.map(each => each.grade))
     and have_one_spelling(gardens_in(lots, instructions))
     and (every each in instructions { each.names_only_suitable(lots) })

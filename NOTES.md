@@ -27,5 +27,5 @@ SPEC.md is a short brief, and leaves these open. Each has the answer that the pr
 - A share of a split lot counts as one lot toward `max_lots`. An instruction that reaches `max_lots` is filled, however few sacks it got.
 - An instruction holds no money back for later lots: it may spend its whole budget on the first that suits it.
 - One mistake refuses the whole sale, since dropping a paper would change other people's prices. Mistakes include an unknown field, a repeated lot number, buyer or id, an unlisted buyer, and a named lot that's missing or of another grade or garden.
-- Two spellings of one grade, garden or buyer that differ only in case, outer spaces or how an accent is encoded are a mistake. A grade or garden that isn't in the catalog is not, and just gets no bid.
+- Two spellings of one grade, garden, buyer or id are a mistake, if they differ only in case, outer spaces, the kind or number of spaces between words, characters that can't be seen, or how an accent is encoded. So is a name with only spaces and unseen characters. A grade or garden that isn't in the catalog is not, and just gets no bid.
 - A reserve or a price limit is at least $0.01, and no amount has fractions of a cent.

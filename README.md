@@ -84,7 +84,7 @@ Proved of the command: if it reads a sale and exits with 0, it has printed that 
 
 The proofs stop at text. These are only tested:
 - Reading the input, and turning its JSON into papers. Each value's range, such as a price of at least $0.01, is checked at run time as it's read.
-- Which spellings count as one name, which the code and the claim both leave to `unicode.name_key`, and which mistake a refusal names.
+- Which spellings count as one name, which the code and the claim both leave to `spelling.key`, and which mistake a refusal names.
 - How the tables and the JSON are laid out, the order of a split lot's rows, the options and the exit codes.
 - Speed. A script audits a sale of 10,000 lots, 10,000 instructions and 1,000 splits, which runs in a few seconds.
 

@@ -2,7 +2,7 @@
 part sale_terms
 
 import json { Json }
-import unicode
+import ./spelling
 
 pub type Usd = Decimal(2)
 pub type Money = Usd where it >= 0, "can't be negative"
@@ -12,7 +12,7 @@ pub type Price = Usd where it >= 0.01, "must be at least 0.01"
 
 pub type Amount = Int where it >= 0
 pub type Count = Int where it >= 1, "must be at least 1"
-pub type Name = Text where not it.is_blank(), "can't be blank"
+pub type Name = Text where it.chars.any(spelling.is_visible), "can't be blank"
 
 pub data Lot {
   number: Count,
@@ -91,13 +91,14 @@ pub Mistake is Shown {
       :repeated_buyer(name) => "buyer \"{name}\" is listed twice"
       :repeated_instruction(id) => "two instructions have the id \"{id}\""
       :unknown_buyer(id, name) =>
-        "instruction \"{id}\" is from \"{name}\", who isn't a listed buyer"
+        "instruction \"{id}\" is from {spelling.quoted(name)}, who isn't a listed buyer"
       :unknown_lot(id, number) =>
         "instruction \"{id}\" names lot {number}, which isn't in the catalog"
       :unsuitable_lot(id, number) =>
         "instruction \"{id}\" names lot {number}, which is of another grade or garden"
-      :two_spellings(first, second) => "\"{first}\" is also spelled \"{second}\""
-      :unknown_partner(id) => "a split names \"{id}\", which isn't an instruction"
+      :two_spellings(first, second) =>
+        "{spelling.quoted(first)} is also spelled {spelling.quoted(second)}"
+      :unknown_partner(id) => "a split names {spelling.quoted(id)}, which isn't an instruction"
       :same_buyer(first, second) =>
         "\"{first}\" and \"{second}\" can't split: they're from one buyer"
       :different_grades(first, second) =>
@@ -139,6 +140,7 @@ pub fn Sale.new(papers: Papers) -> Sale fails Mistake {
   Papers { lots, buyers, instructions, .. } = papers
   check_repeats(papers)
   check_spellings(buyers.map(buyer => buyer.name))
+  check_spellings(instructions.map(each => each.id))
   check_spellings(lots.map(lot => lot.grade) + instructions.map(each => each.grade))
   check_spellings(garden_names(papers))
   check_named_lots(lots, instructions)
@@ -206,12 +208,12 @@ fn check_spellings(names: [Name]) fails Mistake {
 
   var spellings = Map<Text, Text>()
   for at, name in names {
-    invariant every seen in names[..at] { spellings.get(unicode.name_key(seen)) == seen }
-    invariant every key, spelling in spellings {
-      any seen in names[..at] { seen == spelling and unicode.name_key(seen) == key }
+    invariant every seen in names[..at] { spellings.get(spelling.key(seen)) == seen }
+    invariant every key, kept in spellings {
+      any seen in names[..at] { seen == kept and spelling.key(seen) == key }
     }
 
-    first = spellings.get_or_insert(unicode.name_key(name), name)
+    first = spellings.get_or_insert(spelling.key(name), name)
     if first != name { fail :two_spellings(first, name) }
   }
 }

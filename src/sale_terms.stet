@@ -60,7 +60,7 @@ spec fn Instruction.named_gardens(self) -> [Name] {
 spec fn have_one_spelling(names: [Name]) -> Bool {
   every first in names {
     every second in names {
-      first == second or unicode.name_key(first) != unicode.name_key(second)
+      first == second or spelling.key(first) != spelling.key(second)
     }
   }
 }

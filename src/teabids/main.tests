@@ -66,6 +66,13 @@ test "each kind of mistake says which papers to mend" with scenarios {
       `instruction "baraka-1" names lot 103, which is of another grade or garden`,
     ),
     ("Kapchorua", "MILIMA", `"Milima" is also spelled "MILIMA"`),
+    ("Kapchorua", `Milima\u200e`, `"Milima" is also spelled "Milima<U+200E>"`),
+    (
+      `"buyer": "Pwani Blends"`,
+      `"buyer": "Pwani\u00a0Blends"`,
+      `instruction "pwani-1" is from "Pwani<U+00A0>Blends", who isn't a listed buyer`,
+    ),
+    (`-1"]]`, `-1\u200b"]]`, `a split names "pwani-1<U+200B>", which isn't an instruction`),
     (`"pwani-1"]]`, `"pwani-3"]]`, `a split names "pwani-3", which isn't an instruction`),
     (`"pwani-1"]]`, `"nile-1"]]`, `"nile-2" and "nile-1" can't split: they're from one buyer`),
     (`"pwani-1"]]`, `"pwani-2"]]`, `"nile-2" and "pwani-2" can't split: their grades differ`),

@@ -1,0 +1,32 @@
+// How names look to a reader. Text that's pasted from mail or a spreadsheet often has characters in
+// it that nobody can see.
+import unicode
+
+pub fn is_visible(char: Char) -> Bool {
+  not char.is_space() and not unicode.is_default_ignorable(char)
+}
+
+// Names with the same key are spellings of one name. On its own, `name_key` would tell them apart
+// by an unseen character, or by the kind of space between two words.
+pub fn key(name: Str) -> Text {
+  var shown = ""
+  for char in name.chars {
+    if not unicode.is_default_ignorable(char) { shown.push_char(char) }
+  }
+
+  unicode.name_key(unicode.words(shown).join(" "))
+}
+
+// Quotes a name for a message, with the code of each character that a reader would miss.
+pub fn quoted(name: Str) -> Text {
+  var shown = ""
+  for char in name.chars {
+    if char == ' ' or is_visible(char) {
+      shown.push_char(char)
+    } else {
+      shown.add("<U+{Int(char).hex(4).upper_ascii()}>")
+    }
+  }
+
+  "\"{shown}\""
+}

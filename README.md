@@ -80,12 +80,12 @@ Proved of the results (`Results.of`), by the names and numbers in them:
 - The unfilled list is exactly the instructions that reached neither their sacks nor their `max_lots`, in order, with what each bought and what's left of its budget.
 - Working them out always ends, and never overflows or panics, however large the numbers. That doesn't cover running out of memory.
 
-Proved of the command: if it reads a sale and exits with 0, it has printed that sale's results, as tables or as JSON, and nothing else.
+Proved of the command: once it has accepted its options, it exits with 0 only if the input that it read is a sale, and it has printed that sale's results, in the form that was asked for, and nothing else.
 
 The proofs stop at text. These are only tested:
 - Reading the input, and turning its JSON into papers. Each value's range, such as a price of at least $0.01, is checked at run time as it's read.
 - Which spellings count as one name, which the code and the claim both leave to `spelling.key`, and which mistake a refusal names.
-- How the tables and the JSON are laid out, the order of a split lot's rows, the options and the exit codes.
+- How the tables and the JSON are laid out, the order of a split lot's rows, reading the options, and which exit code a failure gets.
 - Speed. A script audits a sale of 10,000 lots, 10,000 instructions and 1,000 splits, which runs in a few seconds.
 
 A claim could misstate a rule, so whole sales are also tested by examples, and against a slow model that shares no rule with the code or the claims. The terms that the claims use are mostly in the src/*_terms.stet files.

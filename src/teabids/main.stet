@@ -22,13 +22,21 @@ fn report_error(exit_code: u8, message: Str) -> u8 {
 }
 
 fn main() -> u8 {
-  // What's printed is the results of the sale that was read, untouched. Which input is read, which
-  // form is chosen and how it's laid out are only tested.
+  // Once the options are read, an exit code of 0 means that the input was a sale, and that its
+  // results were printed untouched, in the form that was asked for. Which input is opened, and the
+  // layout, are only tested.
   claim if result == 0 {
-    every Sale.from_json(_) returned sale {
-      io.printed() == teabids.tables(Results.of(sale)).bytes
-        or io.printed() == "{json.encode(Results.of(sale))}\n".bytes
+    after cli.read<Options>(_) returned chosen {
+      any Sale.from_json(_) returned sale {
+        results = Results.of(sale)
+        wanted = if chosen.as_json { "{json.encode(results)}\n" } else { teabids.tables(results) }
+        io.printed() == wanted.bytes
+      }
     }
+  }
+
+  claim before Sale.from_json(parsed) {
+    any io.Reader.read_all() returned input { input == parsed }
   }
 
   options = cli.read<Options>("teabids") catch e { return cli.report(e) }

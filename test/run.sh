@@ -41,5 +41,13 @@ if [ -w /dev/full ]; then
   expect_text err 'the output is incomplete'
 fi
 
+# The reader has gone before the program starts, so there's no race.
+mkfifo pipe
+: < pipe &
+exec 3> pipe
+wait
+expect_exit 141 sh -c '"$@" >&3' sh "$PROGRAM" "$examples/sale.json"
+diff /dev/null err
+
 expect_exit 0 "$PROGRAM" --help
 expect_text out usage

@@ -59,7 +59,8 @@ test "an instruction that's entered twice is refused, even with a stray space in
 }
 
 test "a name with nothing to see is blank" {
-  expect Name.of(each("", " ", "\u{a0}", "\u{200b}", "\u{200e}", "\u{ad} \u{3164}")) is none
+  expect Name.of(each("", " ", "\u{0}", "\u{a0}", "\u{200b}", "\u{200e}", "\u{ad} \u{3164}"))
+    is none
 }
 
 // Each pair of places where the papers can have the same name.
@@ -89,7 +90,8 @@ fn papers_naming(places: Places, first: Name, second: Name) -> Papers {
 const spaces: List<Text> = [" ", "  ", "\t", "\u{a0}", "\u{2009}", "\u{202f}", "\u{3000}"]
 
 const unseen: List<Char> = [
-  '\u{ad}', '\u{34f}', '\u{200b}', '\u{200d}', '\u{200e}', '\u{202a}', '\u{fe0f}', '\u{feff}',
+  '\u{0}', '\u{1f}', '\u{7f}', '\u{9d}', '\u{ad}', '\u{34f}', '\u{200b}', '\u{200d}', '\u{200e}',
+  '\u{202a}', '\u{fe0f}', '\u{feff}',
 ]
 
 test "no spacing or unseen character makes another name" (

@@ -86,6 +86,6 @@ The proofs stop at text. These are only tested:
 - Reading the input, and turning its JSON into papers. Each value's range, such as a price of at least $0.01, is checked at run time as it's read.
 - Which spellings count as one name, which the code and the claim both leave to `spelling.key`, and which mistake a refusal names.
 - How the tables and the JSON are laid out, the order of a split lot's rows, reading the options, and which exit code a failure gets.
-- Speed. A script audits a sale of 10,000 lots, 10,000 instructions and 1,000 splits, which runs in a few seconds.
+- Speed. A script audits a sale of 10,000 lots, 10,000 instructions and 1,000 splits, which runs in a few seconds. The time grows with the lots times the instructions.
 
 A claim could misstate a rule, so whole sales are also tested by examples, and against a slow model that shares no rule with the code or the claims. The terms that the claims use are mostly in the src/*_terms.stet files.

@@ -7,7 +7,7 @@ import ./sale { Amount, Lot, Money, Sale, Usd }
 // What an instruction hasn't used yet. Lots are only counted if it limits them.
 pub data Balance { sacks: Amount, budget: Money, lots: Amount? }
 
-pub fn Balance.is_filled(self) -> Bool { @sacks == 0 or @lots == 0 }
+fn Balance.is_bidding(self) -> Bool { @sacks > 0 and @lots != 0 }
 
 pub data Outcome {
   verdicts: List<Verdict>,  // One for each lot, in the catalog's order.
@@ -39,7 +39,7 @@ fn Ledger.bidder(self, sale: Sale, at: Size, lot: Lot) -> Bidder {
   Bidder {
     buyer,
     max_price: instruction.max_price,
-    sacks: if not balance.is_filled() and instruction.asks_for(lot) { balance.sacks } else { 0 },
+    sacks: if balance.is_bidding() and instruction.asks_for(lot) { balance.sacks } else { 0 },
     money: if @allowances[buyer] is some(left) {
       min(left, balance.budget)
     } else {

@@ -163,7 +163,7 @@ fn compare(seed: u64) -> Results {
     own = model.receipts().filter(receipt => receipt.instruction == order.id)
     sacks = own.sum(receipt => receipt.sacks)
     listed = results.unfilled.filter(each => each.instruction == order.id)
-    expect listed.size == if sacks == order.sacks or order.max_lots == own.size { 0 } else { 1 }
+    expect listed.size == if sacks == order.sacks { 0 } else { 1 }
     for each in listed {
       expect each.sacks_bought == sacks
       expect each.budget_left == order.budget - own.sum(receipt => receipt.cost)

@@ -14,6 +14,7 @@ pub data Purchase { buyer: Text, instruction: Text, sacks: Int, cost: Money }
 // The best bid is none if nobody bid for all of the lot.
 pub data Unsold { lot: Lot, best_bid: Price? }
 
+// An instruction that got fewer sacks than it asked for, whether or not it reached its `max_lots`.
 pub data Unfilled {
   instruction: Text,
   buyer: Text,
@@ -73,8 +74,8 @@ pub fn Results.of(sale: Sale) -> Results {
     invariant results.sold == sold and results.unsold == unsold
     invariant lists_unfilled(sale.instructions[..at], sold, results.unfilled)
 
-    prove balance.is_filled() != is_short(sale.instructions[at], sold)
-    if not balance.is_filled() {
+    prove (balance.sacks > 0) == is_short(sale.instructions[at], sold)
+    if balance.sacks > 0 {
       results.unfilled.push(unfilled(sale.instructions[at], balance))
     }
   }

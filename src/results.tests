@@ -24,7 +24,9 @@ test "the results name the buyers, the unsold lots and the unfilled instructions
   ]
 }
 
-test "an instruction that got all the lots it allows is filled" {
+test "an instruction that got all the lots it allows is unfilled only if it's short of sacks" {
   either = Instruction { ..order("A1", 3.00), lots: [1, 2], max_lots: 1 }
-  expect Results.of(Sale.new(papers([lot(1, 20), lot(2, 40)], [either]))).unfilled.is_empty()
+  expect Results.of(Sale.new(papers([lot(1, 40), lot(2, 20)], [either]))).unfilled.is_empty()
+  expect Results.of(Sale.new(papers([lot(1, 20), lot(2, 40)], [either]))).unfilled
+    is [Unfilled { sacks_wanted: 40, sacks_bought: 20, .. }]
 }

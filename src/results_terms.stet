@@ -101,12 +101,9 @@ spec fn Purchase.was_asked_for(self, sale: Sale, lot: Lot, price: Price) -> Bool
   }
 }
 
-// The instruction got fewer sacks than it asked for, and could still have had another lot.
+// The instruction got fewer sacks than it asked for.
 spec fn is_short(instruction: Instruction, sold: [Sold]) -> Bool {
   sold.sum(each => sacks_bought(each.purchases, instruction.id)) < instruction.sacks
-    and if instruction.max_lots is some(most) {
-      sold.sum(each => lots_bought(each.purchases, instruction.id)) < most
-    }
 }
 
 // The unfilled list has an entry for each instruction that's short and no others, in their order.

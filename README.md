@@ -33,7 +33,7 @@ Baraka wins lot 101 at a cent over Nile's $2.95. Its budget then stretches to on
 ## How a lot is sold
 Lots sell in the order listed. Each instruction that wants the whole lot bids the most a kilo that its price limit and remaining money allow. Each split bids the highest price at which its partners can take every pallet between them, each within their own limits.
 
-The highest bid wins if it meets the reserve. It pays a cent more than the best bid that the other buyers could make, or the reserve if that's higher, and in a tie it pays the tied price. Partners are dealt pallets in turn, in the order that the split names them. [NOTES.md](NOTES.md) has the finer points.
+The highest bid wins if it meets the reserve. It pays a cent more than the next valid bid, or the reserve if that's higher, and in a tie it pays the tied price. The next valid bid is the best that remains when any one winning buyer is left out, so a partner's own bid for the whole lot can set a divided lot's price. Partners are dealt pallets in turn, in the order that the split names them. [NOTES.md](NOTES.md) has the finer points.
 
 ## Writing a sale
 A sale is one JSON object, as in [examples/sale.json](examples/sale.json). Money is in dollars, prices are for a kilogram, and weights are whole kilograms.
@@ -69,7 +69,7 @@ Proved of the papers (`Sale.new`):
 Proved of each lot in a whole sale (`auction.run`), where each instruction that asks for the lot bids with all that its papers and the earlier lots leave it:
 - The lot sells exactly when someone, alone or in a split, can take it at the reserve. Otherwise its best bid is the highest that anyone could make, or none if nobody could bid a cent.
 - The highest bid wins. In a tie, a single instruction beats a split, and otherwise the first listed wins.
-- A cent less would miss the reserve or leave a rival bidding, and every rival is beaten unless there's a tie. Rivals are the buyers who won none of the lot.
+- A cent less would miss the reserve or fail to beat the next valid bid, and that bid is beaten unless there's a tie.
 - A partner who could take another pallet at the split's bid has as many as any other, except that those named earlier may have one more.
 
 Proved of the results (`Results.of`), by the names and numbers in them:
@@ -77,7 +77,7 @@ Proved of the results (`Results.of`), by the names and numbers in them:
 - No lot sells below its reserve, and nobody gets a grade, garden or lot that their instruction didn't ask for.
 - Nobody exceeds an instruction's price, sacks, lots or budget, or a buyer's spending limit.
 - A sold lot's sacks add up exactly, and each share costs its weight times the price. A lot is only divided in whole pallets, among instructions that one of the papers' splits names.
-- The unfilled list is exactly the instructions that reached neither their sacks nor their `max_lots`, in order, with what each bought and what's left of its budget.
+- The unfilled list is exactly the instructions that got fewer sacks than they asked for, in order, with what each bought and what's left of its budget.
 - Working them out always ends, and never overflows or panics, however large the numbers. That doesn't cover running out of memory.
 
 Proved of the command: once it has accepted its options, it exits with 0 only if the input that it read is a sale, and it has printed that sale's results, in the form that was asked for, and nothing else.

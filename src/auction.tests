@@ -1,4 +1,4 @@
-import ./sale { Instruction, Papers, Price }
+import ./sale { Count, Instruction, Papers, Price }
 import ./samples { lot, order, papers }
 
 // Describes how each lot ended, as in "2.51 A1:40, no bid".
@@ -76,9 +76,9 @@ test "a split bids as high as the partner it can't do without" {
   expect story(papers([lot(1)], orders, [["A1", "B1"]])) == expected
 }
 
-test "partners who are short of money outbid a rival together, and don't bid against each other" {
+test "partners who are short of money outbid a rival together, and beat their own bids alone" {
   orders = [order("A1", 3.00, budget: 5000), order("B1", 3.00, budget: 2900), order("C1", 2.20)]
-  expect story(papers([lot(1)], orders, [["A1", "B1"]])) == "2.21 A1:20 B1:20"
+  expect story(papers([lot(1)], orders, [["A1", "B1"]])) == "2.51 A1:20 B1:20"
 }
 
 test "one partner's money never pays for another's pallet" {
@@ -92,8 +92,10 @@ test "a split carries on without a partner who is filled" {
     order("B1", 3.00, sacks: 60),
     order("C1", 3.00, sacks: 40),
   ]
+
+  // B1 and C1 could have taken the first lot without A1 too, so that's a tie.
   expect story(papers([lot(1, 80), lot(2)], orders, [["A1", "B1", "C1"]]))
-    == "2.00 A1:20 B1:40 C1:20, 2.00 B1:20 C1:20"
+    == "3.00 A1:20 B1:40 C1:20, 2.00 B1:20 C1:20"
 }
 
 test "a partner who didn't ask for the garden gets none of it" {
@@ -113,7 +115,7 @@ test "partners who get no pallet are rivals" {
     order("C1", 2.60, 20),
     order("D1", 2.50, 20),
   ]
-  expect story(papers([lot(1)], orders, [["D1", "C1", "B1", "A1"]])) == "2.51 B1:20 A1:20"
+  expect story(papers([lot(1)], orders, [["D1", "C1", "B1", "A1"]])) == "2.61 B1:20 A1:20"
 }
 
 test "winning one alternative withdraws the bid for the others" {
@@ -137,4 +139,56 @@ test "a tie between splits goes to the one that's listed first" {
 
 test "a buyer who ties with themselves wins on the earlier instruction, at the reserve" {
   expect story(papers([lot(1)], [order("A2", 3.00), order("A1", 3.00)])) == "2.00 A2:40"
+}
+
+test "a winner's split with someone else sets the price" {
+  orders = [
+    order("A", 3.50, 20, 20_000),
+    order("B", 3.20, 20, 20_000),
+    order("C", 3.10, 20, 20_000),
+  ]
+  expect story(papers([lot(1)], orders, [["A", "B"], ["A", "C"]])) == "3.11 A:20 B:20"
+  expect story(papers([lot(1)], orders, [["B", "A"], ["A", "C"]])) == "3.11 B:20 A:20"
+}
+
+test "rivals can't get a lot at its reserve by filing a split" {
+  orders = [order("A", 4.00, budget: 6000), order("B", 4.00, budget: 5900)]
+  expect story(papers([lot(1)], orders)) == "2.96 A:40"
+  expect story(papers([lot(1)], orders, [["A", "B"]])) == "3.01 A:20 B:20"
+}
+
+test "the winning split sets the price if it can do without one of the winners" {
+  pair: List<Instruction> = [order("A", 3.00, 20, 20_000), order("B", 3.00, 20, 20_000)]
+  expect story(papers([lot(1)], pair, [["A", "B"]])) == "2.00 A:20 B:20"
+
+  (limit, expected): (Price, Str) = each((3.00, "3.00 A:20 B:20"), (2.50, "2.51 A:20 B:20"))
+  orders = pair + [order("C", limit, 20, 20_000)]
+  expect story(papers([lot(1)], orders, [["A", "B", "C"]])) == expected
+}
+
+test "a split that needs another of a lone winner's instructions doesn't raise the price" {
+  orders = [
+    order("A1", 3.50, 40, 20_000),
+    order("A2", 3.40, 40, 20_000),
+    order("C", 3.10, 20, 20_000),
+  ]
+  expect story(papers([lot(1)], orders, [["A2", "C"]])) == "2.00 A1:40"
+}
+
+test "the winners' other instructions only set the price if one buyer can do without the other" {
+  (sacks, expected): (Count, Str) = each((20, "2.00 A1:20 B1:20"), (40, "3.21 A1:20 B1:20"))
+  orders = [
+    order("A1", 3.50, 20, 20_000),
+    order("B1", 3.50, 20, 20_000),
+    order("A2", 3.20, sacks, 20_000),
+    order("B2", 3.20, 20, 20_000),
+  ]
+  expect story(papers([lot(1)], orders, [["A1", "B1"], ["A2", "B2"]])) == expected
+}
+
+test "a partner's bid alone is made with what the earlier lots left of their spending limit" {
+  orders = [order("A", 4.00, sacks: 60), Instruction { ..order("B", 4.00, sacks: 20), lots: [2] }]
+  var written = papers([lot(1, 20), lot(2)], orders, [["A", "B"]])
+  written.buyers[0].spending_limit = 7000
+  expect story(written) == "2.00 A:20, 2.51 A:20 B:20"
 }

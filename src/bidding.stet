@@ -173,14 +173,35 @@ fn divide(lot: Lot, bidders: [Bidder], partners: [Size], price: Price) -> List<P
   portions
 }
 
-// The winners' other instructions drop out too, so that nobody is run up by their own money.
-fn without_winners(bidders: [Bidder], winners: [Portion]) -> List<Bidder> {
-  proved require every winner in winners { winner.instruction < bidders.size }
+// All of the buyer's instructions drop out, and not just the one that won.
+fn without_buyer(bidders: [Bidder], buyer: Size) -> List<Bidder> {
+  bidders.map(bidder => if bidder.buyer == buyer { Bidder { ..bidder, sacks: 0 } } else { bidder })
+}
 
-  bidders.map(bidder => {
-    has_won = winners.any(winner => bidders[winner.instruction].buyer == bidder.buyer)
-    if has_won { Bidder { ..bidder, sacks: 0 } } else { bidder }
-  })
+// The next valid bid is the best that remains when any one of the winning buyers is left out.
+fn next_bid(lot: Lot, bidders: [Bidder], splits: [List<Size>], winners: [Portion]) -> Price? {
+  proved require every winner in winners { winner.instruction < bidders.size }
+  proved require every partners in splits {
+    every at in partners { at < bidders.size }
+  }
+
+  claim every cents: Int {
+    if cents >= 1 {
+      (result is some(price) and cents <= price.units) == any winner in winners {
+        has_taker(lot, rivals(bidders, winner.instruction), splits, cents)
+      }
+    }
+  }
+
+  var best: Bid? = none
+  for winner in winners {
+    others = without_buyer(bidders, bidders[winner.instruction].buyer)
+    prove others == rivals(bidders, winner.instruction)
+    bid = best_bid(lot, others, splits) else continue
+    if beats(bid.price, best) { best = bid }
+  }
+
+  best?.price
 }
 
 fn hammer_price(reserve: Price, top: Price, next: Price?) -> Price {
@@ -219,11 +240,8 @@ pub fn sell(lot: Lot, bidders: [Bidder], splits: [List<Size>] = []) -> Verdict {
     :partners(split) => divide(lot, bidders, splits[split], top.price)
   }
 
-  losers = without_winners(bidders, winners)
-  next = best_bid(lot, losers, splits)
-  price = hammer_price(lot.reserve, top.price, next?.price)
+  price = hammer_price(lot.reserve, top.price, next_bid(lot, bidders, splits, winners))
   sold = winners.map(winner => winner.priced(lot, price))
-  prove rivals(bidders, sold) == losers
   prove is_top_bid(lot, bidders, splits, top.price.units)
   prove goes_to(lot, bidders, splits, top.party, top.price.units, sold)
   :sold(price, sold)

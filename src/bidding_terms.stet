@@ -126,12 +126,25 @@ proof fn turns_are_even(
   claim is_even(lot, bidders, partners, cents, got)
 }
 
-// The bidders as they would be if every buyer who won a share had left the room.
-spec fn rivals(bidders: [Bidder], shares: [Share]) -> [Bidder] {
+// The bidders as they would be if the buyer of this instruction had left the room.
+spec fn rivals(bidders: [Bidder], instruction: Int) -> [Bidder] {
   bidders.map(bidder => {
-    has_won = shares.any(share => bidders.get(share.instruction)?.buyer == bidder.buyer)
-    Bidder { ..bidder, sacks: if has_won { 0 } else { bidder.sacks } }
+    has_left = bidders.get(instruction)?.buyer == bidder.buyer
+    Bidder { ..bidder, sacks: if has_left { 0 } else { bidder.sacks } }
   })
+}
+
+// Whether there's a winning buyer without whom the lot would still have a taker at this price.
+spec fn is_contested(
+  lot: Lot,
+  bidders: [Bidder],
+  splits: [List<Size>],
+  shares: [Share],
+  cents: Int,
+) -> Bool {
+  any share in shares {
+    has_taker(lot, rivals(bidders, share.instruction), splits, cents)
+  }
 }
 
 proof fn cheaper_is_affordable(lot: Lot, bidders: [Bidder], partners: [Size], low: Int, high: Int) {
@@ -211,13 +224,12 @@ pub spec fn is_priced_just_enough(
 ) -> Bool {
   opaque
   :sold(price, shares) = verdict else return true
-  losers = rivals(bidders, shares)
 
-  // A cent less would miss the reserve, or leave a rival still bidding.
-  is_needed = price == lot.reserve or has_taker(lot, losers, splits, price.units - 1)
+  // A cent less would miss the reserve, or fail to beat the next valid bid.
+  is_needed = price == lot.reserve or is_contested(lot, bidders, splits, shares, price.units - 1)
 
-  // Every rival is beaten, except in a tie, when nobody can go a cent higher.
-  is_enough = if has_taker(lot, losers, splits, price.units) {
+  // The next valid bid is beaten, except in a tie, when nobody can go a cent higher.
+  is_enough = if is_contested(lot, bidders, splits, shares, price.units) {
     not has_taker(lot, bidders, splits, price.units + 1)
   }
 

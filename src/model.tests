@@ -70,11 +70,11 @@ fn Auctioneer.offer(edit self, lot: Lot) {
       return @unsold.push(Unsold { lot, best_bid: Usd.units(bid) })
     }
 
-    // The price rises from the reserve until everyone else has dropped out.
-    others =
-      @papers.instructions.filter(order => winners.all(hand => hand.order.buyer != order.buyer))
+    // The price rises from the reserve while the lot could sell with some winner out of the room.
+    rooms =
+      winners.map(hand => @papers.instructions.filter(order => order.buyer != hand.order.buyer))
     var cents = lot.reserve.units
-    while cents < bid and not @takers(others, lot, cents).is_empty() { cents += 1 }
+    while cents < bid and rooms.any(room => not @takers(room, lot, cents).is_empty()) { cents += 1 }
 
     purchases = winners.map(hand => Purchase {
       buyer: hand.order.buyer,

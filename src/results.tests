@@ -30,3 +30,41 @@ test "an instruction that got all the lots it allows is unfilled only if it's sh
   expect Results.of(Sale.new(papers([lot(1, 20), lot(2, 40)], [either]))).unfilled
     is [Unfilled { sacks_wanted: 40, sacks_bought: 20, .. }]
 }
+
+// Here a buyer has one instruction, and its id is their name.
+fn bought(buyer: Str, sacks: Int, cost: Money) -> Purchase {
+  Purchase { buyer, instruction: buyer, sacks, cost }
+}
+
+fn short(buyer: Str, sacks_wanted: Int, got: Int, budget_left: Money) -> Unfilled {
+  Unfilled { instruction: buyer, buyer, sacks_wanted, sacks_bought: got, budget_left }
+}
+
+test "later lots see the money that a divided lot's price leaves" {
+  lots = [lot(1), lot(2, 20)]
+  orders = [
+    order("A", 3.50, 40, 5100),
+    order("B", 3.20, 20, 20_000),
+    Instruction { ..order("C", 3.10, 20, 20_000), lots: [1] },
+  ]
+  purchases = [bought("A", 20, 3110), bought("B", 20, 3110)]
+  expect Results.of(Sale.new(papers(lots, orders, [["A", "B"], ["A", "C"]]))) == Results {
+    sold: [Sold { lot: lots[0], price: 3.11, purchases }],
+    unsold: [Unsold { lot: lots[1], best_bid: 1.99 }],
+    unfilled: [short("A", 40, 20, 1990), short("C", 20, 0, 20_000)],
+  }
+}
+
+test "an instruction whose one lot is a share stops bidding, and is unfilled" {
+  lots = [lot(1, 80), lot(2, 20)]
+  orders = [
+    Instruction { ..order("A", 3.00, 80, 10_000), max_lots: 1 },
+    order("B", 3.00, 40, 20_000),
+  ]
+  purchases = [bought("A", 40, 5020), bought("B", 40, 5020)]
+  expect Results.of(Sale.new(papers(lots, orders, [["A", "B"]]))) == Results {
+    sold: [Sold { lot: lots[0], price: 2.51, purchases }],
+    unsold: [Unsold { lot: lots[1], best_bid: none }],
+    unfilled: [short("A", 80, 40, 4980)],
+  }
+}

@@ -70,6 +70,7 @@ Proved of each lot in a whole sale (`auction.run`), where each instruction that 
 - The lot sells exactly when someone, alone or in a split, can take it at the reserve. Otherwise its best bid is the highest that anyone could make, or none if nobody could bid a cent.
 - The highest bid wins. In a tie, a single instruction beats a split, and otherwise the first listed wins.
 - A cent less would miss the reserve or fail to beat the next valid bid, and that bid is beaten unless there's a tie.
+- A divided lot never sells for less than a single instruction bid for all of it.
 - A partner who could take another pallet at the split's bid has as many as any other, except that those named earlier may have one more.
 
 Proved of the results (`Results.of`), by the names and numbers in them:

@@ -99,4 +99,5 @@ spec fn follows_the_bids(sale: Sale, earlier: [Verdict], lot: Lot, verdict: Verd
   bidding.is_sold_if_possible(lot, bidders, sale.splits, verdict)
     and bidding.is_won_by_top_bid(lot, bidders, sale.splits, verdict)
     and bidding.is_priced_just_enough(lot, bidders, sale.splits, verdict)
+    and bidding.is_no_cheaper_divided(lot, bidders, verdict)
 }

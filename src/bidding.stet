@@ -230,6 +230,7 @@ pub fn sell(lot: Lot, bidders: [Bidder], splits: [List<Size>] = []) -> Verdict {
   claim is_sold_if_possible(lot, bidders, splits, result)
   claim is_won_by_top_bid(lot, bidders, splits, result)
   claim is_priced_just_enough(lot, bidders, splits, result)
+  claim is_no_cheaper_divided(lot, bidders, result)
 
   top = best_bid(lot, bidders, splits) else return :no_bid
   if top.price < lot.reserve { return :below_reserve(top.price) }
@@ -244,5 +245,6 @@ pub fn sell(lot: Lot, bidders: [Bidder], splits: [List<Size>] = []) -> Verdict {
   sold = winners.map(winner => winner.priced(lot, price))
   prove is_top_bid(lot, bidders, splits, top.price.units)
   prove goes_to(lot, bidders, splits, top.party, top.price.units, sold)
+  proof lone_bids_contest(lot, bidders, splits, sold, price.units + 1)
   :sold(price, sold)
 }

@@ -235,3 +235,36 @@ pub spec fn is_priced_just_enough(
 
   is_needed and is_enough
 }
+
+// A grower never gets less for a divided lot than any one instruction bid for all of it.
+pub spec fn is_no_cheaper_divided(lot: Lot, bidders: [Bidder], verdict: Verdict) -> Bool {
+  opaque
+  :sold(price, shares) = verdict else return true
+  shares.size == 1
+    or every bidder in bidders { not bidder.can_buy(lot, lot.sacks, price.units + 1) }
+}
+
+// Two winners are different buyers, so each instruction stays in when one or the other is left out.
+proof fn lone_bids_contest(
+  lot: Lot,
+  bidders: [Bidder],
+  splits: [List<Size>],
+  shares: [Share],
+  cents: Int,
+) {
+  require are_different_buyers(bidders, shares.map(share => share.instruction))
+  claim if shares.size >= 2 and bidders.any(bidder => bidder.can_buy(lot, lot.sacks, cents)) {
+    is_contested(lot, bidders, splits, shares, cents)
+  }
+
+  if shares.size >= 2
+      and bidders.find_where(bidder => bidder.can_buy(lot, lot.sacks, cents)) is some(at) {
+    other = if bidders[shares[0].instruction].buyer == bidders[at].buyer {
+      shares[1]
+    } else {
+      shares[0]
+    }
+
+    prove rivals(bidders, other.instruction)[at] == bidders[at]
+  }
+}

@@ -48,7 +48,7 @@ A sale is one JSON object, as in [examples/sale.json](examples/sale.json). Money
 For "lot 101 or 102, but not both", write `"lots": [101, 102], "max_lots": 1`.
 
 ## Using the library
-Add it to your project with `stet add DIR tea/teabids`, where DIR is this folder. `Sale.new` or `Sale.from_json` checks the papers, and `Results.of` runs the auction. [teabids.stet](teabids.stet) lists all that you can import.
+Add it to your project with `stet add DIR tea/teabids`, where DIR is this folder. `Sale.new` or `Sale.from_json` checks the papers, and `Results.of` runs the auction. `teabids.warnings_of(sale)` returns a `Warning` for each grade or garden that an instruction names and no lot has, and prints nothing. [teabids.stet](teabids.stet) lists all that you can import.
 
 ```stet
 import tea/teabids { Buyer, Instruction, Lot, Papers, Results, Sale }
@@ -80,6 +80,8 @@ Proved of the results (`Results.of`), by the names and numbers in them:
 - A sold lot's sacks add up exactly, and each share costs its weight times the price. A lot is only divided in whole pallets, among instructions that one of the papers' splits names.
 - The unfilled list is exactly the instructions that got fewer sacks than they asked for, in order, with what each bought and what's left of its budget.
 - Working them out always ends, and never overflows or panics, however large the numbers. That doesn't cover running out of memory.
+
+Proved of the warnings (`warnings.find`): they're exactly the grades and gardens that each instruction names and no lot has. They come in the order of the instructions, with the grade first, and then each garden once, where it's first named.
 
 Proved of the command: once it has accepted its options, it exits with 0 only if the input that it read is a sale, and it has printed that sale's results, in the form that was asked for, and nothing else.
 

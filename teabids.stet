@@ -5,6 +5,7 @@ pub module
 import ./src/report
 import ./src/results
 import ./src/sale
+import ./src/warnings
 
 // The values that papers are written in.
 pub type Usd = sale.Usd
@@ -30,6 +31,11 @@ pub type Sold = results.Sold
 pub type Purchase = results.Purchase
 pub type Unsold = results.Unsold
 pub type Unfilled = results.Unfilled
+pub type Warning = warnings.Warning
 
 // Lays out the results for people to read, as the command prints them.
 pub fn tables(outcome: Results) -> Text { report.text(outcome) }
+
+// Lists each grade or garden that an instruction names and no lot has, which may be mistyped. They
+// come in the order of the instructions, with the grade first, and then each garden once.
+pub fn warnings_of(checked: Sale) -> List<Warning> { warnings.find(checked) }

@@ -53,7 +53,7 @@ spec fn gardens_in(lots: [Lot], instructions: [Instruction]) -> [Name] {
   lots.map(lot => lot.garden) + instructions.flat_map(each => each.named_gardens())
 }
 
-spec fn Instruction.named_gardens(self) -> [Name] {
+pub spec fn Instruction.named_gardens(self) -> [Name] {
   if @gardens is some(gardens) { gardens } else { [] }
 }
 

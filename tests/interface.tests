@@ -3,7 +3,7 @@
 import json
 import teabids { Buyer, Instruction, Lot, Mistake, Papers, Sale, Split }
 import teabids { Count, Gardens, LotNumbers, Money, Name, Price, Usd }
-import teabids { Purchase, Results, Sold, Unfilled, Unsold }
+import teabids { Purchase, Results, Sold, Unfilled, Unsold, Warning }
 
 fn lot(number: Count, reserve: Price) -> Lot {
   Lot { number, garden: "Milima", grade: "PF1", sacks: 40, kg_per_sack: 50, reserve }
@@ -45,4 +45,14 @@ test "a user can write papers, in Stet or in JSON, and read every part of the re
 test "a user can tell a mistake in the papers from unreadable JSON" {
   expect Sale.from_json(json.encode(papers(["A", "C"]))) fails Mistake.unknown_partner("C")
   expect Sale.from_json("[") fails json.Error { .. }
+}
+
+test "a user can get the warnings as values, and as text" {
+  var written = papers(["A", "B"])
+  expect teabids.warnings_of(Sale.new(written)).is_empty()
+
+  written.instructions[1].gardens = ["Milima", "Kangiata"]
+  warnings = teabids.warnings_of(Sale.new(written))
+  expect warnings == [Warning.unknown_garden("B", "Kangiata")]
+  expect "{warnings[0]}" == `instruction "B" asks for garden "Kangiata", which no lot has`
 }

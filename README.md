@@ -30,6 +30,10 @@ Baraka wins lot 101 at a cent over Nile's $2.95. Its budget then stretches to on
 
 `--json` prints the results as JSON, and `-` in place of the file reads standard input. The exit code is 1 for a mistake in the sale, 2 for a wrong option or an unreadable file, and 3 if the results couldn't be written. If their reader stops early, as `head` does, it exits quietly with 141.
 
+A grade or garden that no lot has may be mistyped, so each gets a line on standard error. That changes neither the results nor the exit code.
+
+    teabids: warning: instruction "baraka-1" asks for garden "Kangiata", which no lot has
+
 ## How a lot is sold
 Lots sell in the order listed. Each instruction that wants the whole lot bids the most a kilo that its price limit and remaining money allow. Each split bids the highest price at which its partners can take every pallet between them, each within their own limits.
 
@@ -83,12 +87,13 @@ Proved of the results (`Results.of`), by the names and numbers in them:
 
 Proved of the warnings (`warnings.find`): they're exactly the grades and gardens that each instruction names and no lot has. They come in the order of the instructions, with the grade first, and then each garden once, where it's first named.
 
-Proved of the command: once it has accepted its options, it exits with 0 only if the input that it read is a sale, and it has printed that sale's results, in the form that was asked for, and nothing else.
+Proved of the command: once it has accepted its options, it exits with 0 only if the input that it read is a sale, and it has printed that sale's results, in the form that was asked for, and nothing else to standard output.
 
 The proofs stop at text. These are only tested:
 - Reading the input, and turning its JSON into papers. Each value's range, such as a price of at least $0.01, is checked at run time as it's read.
 - Which spellings count as one name, which the code and the claim both leave to `spelling.key`, and which mistake a refusal names.
 - How the tables and the JSON are laid out, the order of a split lot's rows, reading the options, and which exit code a failure gets.
+- That the command writes the warnings, and their wording.
 - Speed. A script audits a sale of 10,000 lots, 10,000 instructions and 1,000 splits, which runs in a few seconds. The time grows with the lots times the instructions.
 
 A claim could misstate a rule, so whole sales are also tested by examples, and against a slow model that shares no rule with the code or the claims. The terms that the claims use are mostly in the src/*_terms.stet files.

@@ -49,5 +49,13 @@ wait
 expect_exit 141 sh -c '"$@" >&3' sh "$PROGRAM" "$examples/sale.json"
 diff /dev/null err
 
+# A warning changes neither the results nor the exit code, even if it can't be written.
+sed 's/"Milima"]/"Milima", "Kangiata"]/' "$examples/sale.json" > mistyped.json
+expect_exit 0 "$PROGRAM" mistyped.json
+expect_text err 'teabids: warning: instruction "baraka-1" asks for garden "Kangiata"'
+diff "$examples/sale.out" out
+expect_exit 0 sh -c '"$@" 2>&3' sh "$PROGRAM" mistyped.json
+diff "$examples/sale.out" out
+
 expect_exit 0 "$PROGRAM" --help
 expect_text out usage

@@ -21,6 +21,10 @@ fn report_error(exit_code: u8, message: Str) -> u8 {
   io.report(exit_code, "teabids: {system.unquoted_line(message)}")
 }
 
+fn warn(message: Str) {
+  Log.line("teabids: warning: {system.unquoted_line(message)}")
+}
+
 fn main() -> u8 {
   // Once the options are read, an exit code of 0 means that the input was a sale, and that its
   // results were printed untouched, in the form that was asked for. Which input is opened, and the
@@ -45,6 +49,8 @@ fn main() -> u8 {
   }
 
   sale = Sale.from_json(source) catch e { return report_error(invalid_sale, "{e}") }
+  for warning in teabids.warnings_of(sale) { warn("{warning}") }
+
   results = Results.of(sale)
   output = if options.as_json { "{json.encode(results)}\n" } else { teabids.tables(results) }
   io.with_stdout(print => print(output)) catch e {

@@ -83,6 +83,52 @@ test "each kind of mistake says which papers to mend" with scenarios {
   })
 }
 
+const mistyped = `{"lots": [`
+  + `{"number": 1, "garden": "Kangaita", "grade": "PF1", "sacks": 40, "kg_per_sack": 50, `
+  + `"reserve": 2.00}, `
+  + `{"number": 2, "garden": "Milima", "grade": "BP1", "sacks": 40, "kg_per_sack": 50, `
+  + `"reserve": 2.00}], "buyers": [{"name": "A"}, {"name": "B"}], "instructions": [`
+  + `{"id": "A", "buyer": "A", "grade": "PF 1", "gardens": ["Kangiata", "Kangaita", "Kangiata"], `
+  + `"sacks": 40, "max_price": 3.00, "budget": 20000}, `
+  + `{"id": "B", "buyer": "B", "grade": "PF1", "gardens": ["Milima", "Kangiata", "Kangaita"], `
+  + `"sacks": 40, "max_price": 3.00, "budget": 20000}]}`
+
+test "mistyped names are warned of, and the results are printed as usual" with scenarios {
+  stderr = """
+    teabids: warning: instruction "A" asks for grade "PF 1", which no lot has
+    teabids: warning: instruction "A" asks for garden "Kangiata", which no lot has
+    teabids: warning: instruction "B" asks for garden "Kangiata", which no lot has
+
+    """
+  results = Results.of(Sale.from_json(mistyped))
+  expect results.sold is [sold] and sold.lot.number == 1 and sold.price == 2.00
+  expect results.sold[0].purchases.map(each => each.buyer) == ["B"]
+  with_tool(() => {
+    expect run_command("-", input: mistyped)
+      == CommandResult { stdout: teabids.tables(results), stderr }
+    expect run_command("--json -", input: mistyped)
+      == CommandResult { stdout: "{json.encode(results)}\n", stderr }
+  })
+}
+
+test "a refused sale gives no warnings" with scenarios {
+  with_tool(() => {
+    expect run_command("-", input: mistyped.replace(`"number": 2`, `"number": 1`))
+      == CommandResult { exit_code: 1, stderr: "teabids: lot 1 is in the catalog twice\n" }
+  })
+}
+
+test "a warning is one whole line, whatever is in the names" with scenarios {
+  long = "a".repeat(2000)
+  input =
+    example_with(`["Kangaita"`, `["Kan\ngi\u200e` + long + `"`).replace("baraka-1", `baraka\n1`)
+  with_tool(() => {
+    expect run_command("-", input: input).stderr
+      == `teabids: warning: instruction "baraka\x0a1" `
+        + "asks for garden \"Kan<U+000A>gi<U+200E>{long}\", which no lot has\n"
+  })
+}
+
 test "a missing file exits with 2" with scenarios {
   with_tool(() => {
     expect run_command("x")

@@ -256,15 +256,4 @@ proof fn lone_bids_contest(
   claim if shares.size >= 2 and bidders.any(bidder => bidder.can_buy(lot, lot.sacks, cents)) {
     is_contested(lot, bidders, splits, shares, cents)
   }
-
-  if shares.size >= 2
-      and bidders.find_where(bidder => bidder.can_buy(lot, lot.sacks, cents)) is some(at) {
-    other = if bidders[shares[0].instruction].buyer == bidders[at].buyer {
-      shares[1]
-    } else {
-      shares[0]
-    }
-
-    prove rivals(bidders, other.instruction)[at] == bidders[at]
-  }
 }

@@ -94,6 +94,6 @@ The proofs stop at text. These are only tested:
 - Which spellings count as one name, which the code and the claim both leave to `spelling.key`, and which mistake a refusal names.
 - How the tables and the JSON are laid out, the order of a split lot's rows, reading the options, and which exit code a failure gets.
 - That the command writes the warnings, and their wording.
-- Speed. A script audits a sale of 10,000 lots, 10,000 instructions and 1,000 splits, which runs in a few seconds. The time grows with the lots times the instructions.
+- Speed. A script audits a sale of 10,000 lots, 10,000 instructions and 1,000 splits, which runs in a few seconds. The time grows with the lots times the instructions, and a divided lot counts once for each of its winners.
 
 A claim could misstate a rule, so whole sales are also tested by examples, and against a slow model that shares no rule with the code or the claims. The terms that the claims use are mostly in the src/*_terms.stet files.

@@ -36,10 +36,12 @@ fn Ledger.bidder(self, sale: Sale, at: Size, lot: Lot) -> Bidder {
   instruction = sale.instructions[at]
   balance = @balances[at]
   buyer = sale.buyer_of[at]
+  if not (balance.is_bidding() and instruction.asks_for(lot)) { return Bidder.absent(buyer) }
+
   Bidder {
     buyer,
-    max_price: instruction.max_price,
-    sacks: if balance.is_bidding() and instruction.asks_for(lot) { balance.sacks } else { 0 },
+    max_price: instruction.price_limit(lot),
+    sacks: balance.sacks,
     money: if @allowances[buyer] is some(left) {
       min(left, balance.budget)
     } else {

@@ -1,4 +1,4 @@
-import ./sale { Count, Instruction, Papers, Price }
+import ./sale { Count, Instruction, LotPrice, Papers, Price }
 import ./samples { lot, order, papers }
 
 // Describes how each lot ended, as in "2.51 A1:40, no bid".
@@ -191,4 +191,16 @@ test "a partner's bid alone is made with what the earlier lots left of their spe
   var written = papers([lot(1, 20), lot(2)], orders, [["A", "B"]])
   written.buyers[0].spending_limit = 7000
   expect story(written) == "2.00 A:20, 2.51 A:20 B:20"
+}
+
+test "a lot's price replaces the instruction's, whether it's lower or higher" {
+  lot_prices: List<LotPrice> = [
+    LotPrice { lot: 2, max_price: 3.40 },
+    LotPrice { lot: 1, max_price: 1.80 },
+  ]
+  orders = [
+    Instruction { ..order("A", 3.00, 120), lot_prices },
+    Instruction { ..order("B", 3.20, 80), lots: [2, 3] },
+  ]
+  expect story(papers([lot(1), lot(2), lot(3)], orders)) == "only 1.80, 3.21 A:40, 3.01 B:40"
 }

@@ -46,7 +46,7 @@ pub spec fn is_as_instructed(sale: Sale, lot: Lot, verdict: Verdict) -> Bool {
     and every share in shares {
       sale.instructions.get(share.instruction) is some(instruction)
         and instruction.describes(lot)
-        and price <= instruction.max_price
+        and price <= instruction.valuation(lot)
         and share.cost.units == share.sacks * lot.kg_per_sack * price.units
     }
 }
@@ -73,19 +73,15 @@ spec fn bidder_after(sale: Sale, earlier: [Verdict], lot: Lot, at: Int) -> Bidde
   lots = earlier.sum(each => lots_won(each.shares(), at))
   is_bidding = instruction.describes(lot) and if instruction.max_lots is some(most) { lots < most }
   sacks = instruction.sacks - earlier.sum(each => sacks_won(each.shares(), at))
+  if not is_bidding or sacks <= 0 { return Bidder.absent(buyer) }
 
   var cents = instruction.budget.units - earlier.sum(each => cents_spent(each.shares(), at))
   if sale.buyers[buyer].spending_limit is some(limit) {
     cents = min(cents, limit.units - earlier.sum(each => cents_billed(sale, each.shares(), buyer)))
   }
 
-  // Neither amount is ever negative in a real sale, since nobody exceeds a limit.
-  Bidder {
-    buyer,
-    max_price: instruction.max_price,
-    sacks: if is_bidding { max(sacks, 0) } else { 0 },
-    money: Usd.units(max(cents, 0)),
-  }
+  // The money is never negative in a real sale, since nobody exceeds a limit.
+  Bidder { buyer, max_price: instruction.valuation(lot), sacks, money: Usd.units(max(cents, 0)) }
 }
 
 spec fn bidders_after(sale: Sale, earlier: [Verdict], lot: Lot) -> [Bidder] {

@@ -7,6 +7,12 @@ import ./sale { Amount, Count, Lot, Money, Price, Usd }
 // What one instruction may still commit to the lot on offer. It has no sacks if it doesn't want it.
 pub data Bidder { buyer: Size, max_price: Price, sacks: Amount, money: Money }
 
+pub fn Bidder.absent(buyer: Size) -> Bidder {
+  claim result.buyer == buyer and result.sacks == 0
+
+  Bidder { buyer, max_price: 0.01, sacks: 0, money: 0 }
+}
+
 // The part of a lot that went to one instruction.
 pub data Share { instruction: Size, sacks: Count, cost: Money }
 

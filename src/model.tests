@@ -2,7 +2,7 @@
 // up the receipts afresh for each question. It uses the real types, but none of the real rules.
 import random
 import ./results { Purchase, Results, Sold, Unsold }
-import ./sale { Buyer, Instruction, Lot, Name, Papers, Sale, Usd }
+import ./sale { Buyer, Instruction, Lot, LotPrice, Name, Papers, Sale, Usd }
 
 const highest_cents = 12
 
@@ -12,6 +12,15 @@ type Auctioneer { papers: Papers, sold: List<Sold> = [], unsold: List<Unsold> = 
 data Hand { order: Instruction, sacks: Int }
 
 fn Auctioneer.receipts(self) -> List<Purchase> { @sold.flat_map(sold => sold.purchases) }
+
+fn top_cents(order: Instruction, lot: Lot) -> Int {
+  var price = order.max_price
+  for entry in order.lot_prices {
+    if entry.lot == lot.number { price = entry.max_price }
+  }
+
+  price.units
+}
 
 fn Auctioneer.would_take(self, order: Instruction, lot: Lot, sacks: Int, cents: Int) -> Bool {
   own = @receipts().filter(receipt => receipt.instruction == order.id)
@@ -27,7 +36,7 @@ fn Auctioneer.would_take(self, order: Instruction, lot: Lot, sacks: Int, cents: 
   }
 
   order.grade == lot.grade
-    and cents <= order.max_price.units
+    and cents <= top_cents(order, lot)
     and own.sum(each => each.sacks) + sacks <= order.sacks
     and own.sum(each => each.cost) + cost <= order.budget
 }
@@ -150,9 +159,25 @@ fn random_papers(seed: u64) -> Papers {
   papers
 }
 
+// The same sale after a tasting. The lots are shuffled last, so that no list is in their order.
+fn tasted_papers(seed: u64) -> Papers {
+  var rng = random.new(~seed), papers = random_papers(seed)
+  for edit order in papers.instructions {
+    for lot in papers.lots {
+      if not order.asks_for(lot) { continue }
+      if rng.below(4) == 0 {
+        max_price = Usd.units(1 + rng.below(highest_cents))
+        order.lot_prices.push(LotPrice { lot: lot.number, max_price })
+      }
+    }
+  }
+
+  rng.shuffle(edit papers.lots)
+  papers
+}
+
 // Returns the results, once they've matched the auctioneer's.
-fn compare(seed: u64) -> Results {
-  papers = random_papers(seed)
+fn compare(papers: Papers) -> Results {
   var model = Auctioneer { papers }
   for lot in papers.lots { model.offer(lot) }
 
@@ -173,12 +198,14 @@ fn compare(seed: u64) -> Results {
   results
 }
 
-test "any sale matches the slow auctioneer's" (seed: u64) { _ = compare(seed) }
+test "any sale matches the slow auctioneer's" (seed: u64) { _ = compare(random_papers(seed)) }
+
+test "any sale matches after a tasting" (seed: u64) { _ = compare(tasted_papers(seed)) }
 
 test "a fixed run of sales matches too, and has plenty of split lots" {
   var two_ways = 0, more_ways = 0
   for seed in 0..1000 {
-    sold = compare(u64(seed)).sold
+    sold = compare(random_papers(u64(seed))).sold
     two_ways += sold.count(each => each.purchases.size == 2)
     more_ways += sold.count(each => each.purchases.size > 2)
   }

@@ -97,7 +97,7 @@ spec fn Purchase.was_asked_for(self, sale: Sale, lot: Lot, price: Price) -> Bool
     instruction.id == @instruction
       and instruction.buyer == @buyer
       and instruction.describes(lot)
-      and price <= instruction.max_price
+      and price <= instruction.valuation(lot)
   }
 }
 

@@ -37,6 +37,8 @@ pub data Buyer {
 pub type Gardens = List<Name> where it.size > 0, "can't be empty: leave it out for any garden"
 pub type LotNumbers = List<Count> where it.size > 0, "can't be empty: leave it out for any lot"
 
+pub data LotPrice { lot: Count, max_price: Price }
+
 pub data Instruction {
   id: Name,
   buyer: Name,
@@ -47,6 +49,7 @@ pub data Instruction {
   sacks: Count,
   max_price: Price,
   budget: Money,
+  lot_prices: List<LotPrice> = [],
 }
 
 // Whether the lot is tea of the kind that was asked for, whatever its size and price.
@@ -57,6 +60,17 @@ pub fn Instruction.asks_for(self, lot: Lot) -> Bool {
   if @gardens is some(gardens) and not gardens.has(lot.garden) { return false }
   if @lots is some(numbers) and not numbers.has(lot.number) { return false }
   true
+}
+
+// The most that it would pay a kilo for this lot.
+pub fn Instruction.price_limit(self, lot: Lot) -> Price {
+  claim result == @valuation(lot)
+
+  if @lot_prices.first_where(each => each.lot == lot.number) is some(entry) {
+    return entry.max_price
+  }
+
+  @max_price
 }
 
 // The ids of instructions whose buyers have agreed to divide lots.
@@ -79,6 +93,8 @@ pub type Mistake =
   | unknown_buyer(instruction: Text, name: Text)
   | unknown_lot(instruction: Text, number: Int)
   | unsuitable_lot(instruction: Text, number: Int)
+  | unwanted_lot(instruction: Text, number: Int)
+  | repeated_lot_price(instruction: Text, number: Int)
   | two_spellings(first: Text, second: Text)
   | unknown_partner(id: Text)
   | same_buyer(first: Text, second: Text)
@@ -96,6 +112,9 @@ pub Mistake is Shown {
         "instruction \"{id}\" names lot {number}, which isn't in the catalog"
       :unsuitable_lot(id, number) =>
         "instruction \"{id}\" names lot {number}, which is of another grade or garden"
+      :unwanted_lot(id, number) =>
+        "instruction \"{id}\" names lot {number}, which it doesn't ask for"
+      :repeated_lot_price(id, number) => "instruction \"{id}\" has lot {number} twice in lot_prices"
       :two_spellings(first, second) =>
         "{spelling.quoted(first)} is also spelled {spelling.quoted(second)}"
       :unknown_partner(id) => "a split names {spelling.quoted(id)}, which isn't an instruction"
@@ -144,6 +163,7 @@ pub fn Sale.new(papers: Papers) -> Sale fails Mistake {
   check_spellings(lots.map(lot => lot.grade) + instructions.map(each => each.grade))
   check_spellings(garden_names(papers))
   check_named_lots(lots, instructions)
+  check_preferred_lots(lots, instructions)
 
   buyer_of = find_buyers(buyers, instructions)
   var splits = List<List<Size>>()
@@ -232,6 +252,39 @@ fn check_named_lots(lots: [Lot], instructions: [Instruction]) fails Mistake {
       if not instruction.asks_for(lot) { fail :unsuitable_lot(instruction.id, number) }
     }
   }
+}
+
+fn check_preferred_lots(lots: [Lot], instructions: [Instruction]) fails Mistake {
+  claim if are_distinct(lots.map(lot => lot.number)) {
+    succeeds == every each in instructions { each.has_sound_lot_lists(lots) }
+  }
+
+  catalog = Map.of(lots, lot => (lot.number, lot))
+  for instruction in instructions {
+    id = instruction.id
+    priced = instruction.lot_prices.map(entry => entry.lot)
+    if find_repeat(priced) is some(number) { fail :repeated_lot_price(id, number) }
+
+    for number in priced {
+      lot = catalog.get(number) else fail :unknown_lot(id, number)
+      if not instruction.asks_for(lot) { fail :unwanted_lot(id, number) }
+    }
+  }
+}
+
+fn find_repeat<T: Key + Copy + Owned>(items: [T]) -> T? {
+  claim (result is none) == are_distinct(items)
+
+  var seen = Set<T>()
+  for at, item in items {
+    invariant every other: T {
+      seen.has(other) == any earlier in 0..at { items[earlier] == other }
+    }
+
+    if not seen.add(item) { return item }
+  }
+
+  none
 }
 
 fn find_buyers(buyers: [Buyer], instructions: [Instruction]) -> List<Size> fails Mistake {

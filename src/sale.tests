@@ -169,3 +169,31 @@ test "a value that makes no sense is refused as it's read" {
   )
   expect Sale.from_json(written.replace(good, bad)) fails json.Error { .. }
 }
+
+fn refusal(given: Papers) -> Mistake? {
+  _ = Sale.new(given) catch mistake { return mistake }
+  none
+}
+
+test "a lot has one price, and has to be one that the instruction asks for" {
+  lots = [lot(1), Lot { ..lot(2), garden: "Milima" }, Lot { ..lot(3), grade: "BP1" }, lot(5)]
+  (numbers, mistake): (List<Count>, Mistake) = each(
+    ([2], :unwanted_lot("A", 2)),
+    ([3], :unwanted_lot("A", 3)),
+    ([1, 4], :unknown_lot("A", 4)),
+    ([1, 5, 1], :repeated_lot_price("A", 1)),
+  )
+  lot_prices = numbers.map(number => LotPrice { lot: number, max_price: 2.50 })
+  choosy = Instruction { ..order("A", 3.00), gardens: ["Kangaita"], lot_prices }
+  expect refusal(papers(lots, [choosy])) == mistake
+}
+
+test "a price doesn't add a lot to those that an instruction names" {
+  only_first = Instruction {
+    ..order("A", 3.00),
+    lots: [1],
+    lot_prices: [LotPrice { lot: 2, max_price: 2.50 }],
+  }
+
+  expect refusal(papers([lot(1), lot(2)], [only_first])) == :unwanted_lot("A", 2)
+}

@@ -9,6 +9,12 @@ pub spec fn Instruction.describes(self, lot: Lot) -> Bool {
     and (if @lots is some(numbers) { numbers.has(lot.number) })
 }
 
+// An instruction's price limit for a lot. The claims use this, and the code uses `price_limit`.
+pub spec fn Instruction.valuation(self, lot: Lot) -> Price {
+  for_lot = @lot_prices.first_where(entry => entry.lot == lot.number)?.max_price
+  for_lot else @max_price
+}
+
 // With no repeats, a lot's number, a buyer's name or an instruction's id stands for one position.
 pub spec fn has_no_repeats(lots: [Lot], buyers: [Buyer], instructions: [Instruction]) -> Bool {
   are_distinct(lots.map(lot => lot.number))
@@ -45,6 +51,7 @@ spec fn is_in_order(papers: Papers) -> Bool {
     and have_one_spelling(lots.map(lot => lot.grade) + instructions.map(each => each.grade))
     and have_one_spelling(gardens_in(lots, instructions))
     and (every each in instructions { each.names_only_suitable(lots) })
+    and (every each in instructions { each.has_sound_lot_lists(lots) })
     and (every each in instructions { buyers.any(buyer => buyer.name == each.buyer) })
     and every ids in splits { can_split(instructions, ids) }
 }
@@ -67,6 +74,15 @@ spec fn have_one_spelling(names: [Name]) -> Bool {
 
 spec fn Instruction.names_only_suitable(self, catalog: [Lot]) -> Bool {
   numbers = @lots else return true
+  @describes_all(catalog, numbers)
+}
+
+spec fn Instruction.has_sound_lot_lists(self, catalog: [Lot]) -> Bool {
+  priced = @lot_prices.map(entry => entry.lot)
+  are_distinct(priced) and @describes_all(catalog, priced)
+}
+
+spec fn Instruction.describes_all(self, catalog: [Lot], numbers: [Count]) -> Bool {
   every number in numbers { catalog.any(lot => lot.number == number and @describes(lot)) }
 }
 

@@ -20,6 +20,7 @@ pub type LotNumbers = sale.LotNumbers
 pub type Lot = sale.Lot
 pub type Buyer = sale.Buyer
 pub type Instruction = sale.Instruction
+pub type GardenLimit = sale.GardenLimit
 pub type LotPrice = sale.LotPrice
 pub type Split = sale.Split
 pub type Papers = sale.Papers

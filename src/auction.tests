@@ -1,5 +1,5 @@
-import ./sale { Count, Instruction, LotPrice, Papers, Price }
-import ./samples { lot, order, papers }
+import ./sale { Count, GardenLimit, Instruction, LotPrice, Papers, Price }
+import ./samples { lot, milima, order, papers }
 
 // Describes how each lot ended, as in "2.51 A1:40, no bid".
 fn story(written: Papers) -> Text {
@@ -203,4 +203,17 @@ test "a lot's price replaces the instruction's, whether it's lower or higher" {
     Instruction { ..order("B", 3.20, 80), lots: [2, 3] },
   ]
   expect story(papers([lot(1), lot(2), lot(3)], orders)) == "only 1.80, 3.21 A:40, 3.01 B:40"
+}
+
+test "a lot's price comes before its garden's, and that before the instruction's own" {
+  orders = [
+    Instruction {
+      ..order("A", 3.00, 120, 20_000),
+      garden_limits: [GardenLimit { garden: "Milima", max_price: 2.40 }],
+      lot_prices: [LotPrice { lot: 2, max_price: 3.40 }],
+    },
+    Instruction { ..order("B", 3.20, 40, 20_000), lots: [2] },
+    order("C", 2.70, 80, 20_000),
+  ]
+  expect story(papers([milima(1), milima(2), lot(3)], orders)) == "2.41 C:40, 3.21 A:40, 2.71 A:40"
 }

@@ -2,7 +2,7 @@
 // up the receipts afresh for each question. It uses the real types, but none of the real rules.
 import random
 import ./results { Purchase, Results, Sold, Unsold }
-import ./sale { Buyer, Instruction, Lot, LotPrice, Name, Papers, Sale, Usd }
+import ./sale { Buyer, GardenLimit, Instruction, Lot, LotPrice, Name, Papers, Price, Sale, Usd }
 
 const highest_cents = 12
 
@@ -15,6 +15,10 @@ fn Auctioneer.receipts(self) -> List<Purchase> { @sold.flat_map(sold => sold.pur
 
 fn top_cents(order: Instruction, lot: Lot) -> Int {
   var price = order.max_price
+  for entry in order.garden_limits {
+    if entry.garden == lot.garden { price = entry.max_price }
+  }
+
   for entry in order.lot_prices {
     if entry.lot == lot.number { price = entry.max_price }
   }
@@ -111,6 +115,8 @@ fn random_lot(edit rng: random.Rng, number: Int) -> Lot {
   }
 }
 
+fn random_price(edit rng: random.Rng) -> Price { Usd.units(1 + rng.below(highest_cents)) }
+
 fn random_order(edit rng: random.Rng, id: Name, lots: [Lot], buyers: [Buyer]) -> Instruction {
   liked = lots[rng.below(lots.size)]
   var order = Instruction {
@@ -118,7 +124,7 @@ fn random_order(edit rng: random.Rng, id: Name, lots: [Lot], buyers: [Buyer]) ->
     buyer: buyers[rng.below(buyers.size)].name,
     grade: liked.grade,
     sacks: 1 + rng.below(12),
-    max_price: Usd.units(1 + rng.below(highest_cents)),
+    max_price: random_price(edit rng),
     budget: Usd.units(rng.below(160)),
   }
 
@@ -163,11 +169,18 @@ fn random_papers(seed: u64) -> Papers {
 fn tasted_papers(seed: u64) -> Papers {
   var rng = random.new(~seed), papers = random_papers(seed)
   for edit order in papers.instructions {
+    for number in 0..3 {
+      garden: Name = "garden {number}"
+      if order.gardens is some(gardens) and not gardens.has(garden) { continue }
+      if rng.below(3) == 0 {
+        order.garden_limits.push(GardenLimit { garden, max_price: random_price(edit rng) })
+      }
+    }
+
     for lot in papers.lots {
       if not order.asks_for(lot) { continue }
       if rng.below(4) == 0 {
-        max_price = Usd.units(1 + rng.below(highest_cents))
-        order.lot_prices.push(LotPrice { lot: lot.number, max_price })
+        order.lot_prices.push(LotPrice { lot: lot.number, max_price: random_price(edit rng) })
       }
     }
   }

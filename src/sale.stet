@@ -37,6 +37,8 @@ pub data Buyer {
 pub type Gardens = List<Name> where it.size > 0, "can't be empty: leave it out for any garden"
 pub type LotNumbers = List<Count> where it.size > 0, "can't be empty: leave it out for any lot"
 
+pub data GardenLimit { garden: Name, max_price: Price }
+
 pub data LotPrice { lot: Count, max_price: Price }
 
 pub data Instruction {
@@ -49,6 +51,7 @@ pub data Instruction {
   sacks: Count,
   max_price: Price,
   budget: Money,
+  garden_limits: List<GardenLimit> = [],
   lot_prices: List<LotPrice> = [],
 }
 
@@ -66,11 +69,9 @@ pub fn Instruction.asks_for(self, lot: Lot) -> Bool {
 pub fn Instruction.price_limit(self, lot: Lot) -> Price {
   claim result == @valuation(lot)
 
-  if @lot_prices.first_where(each => each.lot == lot.number) is some(entry) {
-    return entry.max_price
-  }
-
-  @max_price
+  @lot_prices.first_where(entry => entry.lot == lot.number)?.max_price
+    else @garden_limits.first_where(entry => entry.garden == lot.garden)?.max_price
+    else @max_price
 }
 
 // The ids of instructions whose buyers have agreed to divide lots.
@@ -95,6 +96,9 @@ pub type Mistake =
   | unsuitable_lot(instruction: Text, number: Int)
   | unwanted_lot(instruction: Text, number: Int)
   | repeated_lot_price(instruction: Text, number: Int)
+  | repeated_garden_limit(instruction: Text, garden: Text)
+  | unwanted_garden(instruction: Text, garden: Text)
+  | respelled_garden(instruction: Text, first: Text, second: Text)
   | two_spellings(first: Text, second: Text)
   | unknown_partner(id: Text)
   | same_buyer(first: Text, second: Text)
@@ -115,6 +119,12 @@ pub Mistake is Shown {
       :unwanted_lot(id, number) =>
         "instruction \"{id}\" names lot {number}, which it doesn't ask for"
       :repeated_lot_price(id, number) => "instruction \"{id}\" has lot {number} twice in lot_prices"
+      :repeated_garden_limit(id, garden) =>
+        "instruction \"{id}\" has garden {spelling.quoted(garden)} twice in garden_limits"
+      :unwanted_garden(id, garden) =>
+        "instruction \"{id}\" limits garden {spelling.quoted(garden)}, which it doesn't ask for"
+      :respelled_garden(id, first, second) =>
+        "instruction \"{id}\" spells garden {spelling.quoted(first)} as {spelling.quoted(second)}"
       :two_spellings(first, second) =>
         "{spelling.quoted(first)} is also spelled {spelling.quoted(second)}"
       :unknown_partner(id) => "a split names {spelling.quoted(id)}, which isn't an instruction"
@@ -161,9 +171,10 @@ pub fn Sale.new(papers: Papers) -> Sale fails Mistake {
   check_spellings(buyers.map(buyer => buyer.name))
   check_spellings(instructions.map(each => each.id))
   check_spellings(lots.map(lot => lot.grade) + instructions.map(each => each.grade))
-  check_spellings(garden_names(papers))
+  check_garden_spellings(papers)
   check_named_lots(lots, instructions)
   check_preferred_lots(lots, instructions)
+  check_garden_limits(instructions)
 
   buyer_of = find_buyers(buyers, instructions)
   var splits = List<List<Size>>()
@@ -222,6 +233,27 @@ fn garden_names(papers: Papers) -> List<Name> {
   names
 }
 
+// A second spelling in `garden_limits` is put down to its instruction, unless the catalog has it
+// too.
+fn check_garden_spellings(papers: Papers) fails Mistake {
+  claim succeeds == have_one_spelling(
+    gardens_in(papers.lots, papers.instructions) + limited_gardens_in(papers.instructions)
+  )
+
+  limited = papers.instructions.flat_map(each => each.garden_limits.map(entry => entry.garden))
+  check_spellings(garden_names(papers) + limited) catch mistake {
+    if mistake is :two_spellings(first, second) and papers.lots.all(lot => lot.garden != second) {
+      for each in papers.instructions {
+        if each.garden_limits.any(entry => entry.garden == second) {
+          fail :respelled_garden(each.id, first, second)
+        }
+      }
+    }
+
+    fail mistake
+  }
+}
+
 // Names are compared exactly, so an order for "pf1" would silently miss every lot of "PF1".
 fn check_spellings(names: [Name]) fails Mistake {
   claim succeeds == have_one_spelling(names)
@@ -268,6 +300,23 @@ fn check_preferred_lots(lots: [Lot], instructions: [Instruction]) fails Mistake 
     for number in priced {
       lot = catalog.get(number) else fail :unknown_lot(id, number)
       if not instruction.asks_for(lot) { fail :unwanted_lot(id, number) }
+    }
+  }
+}
+
+fn check_garden_limits(instructions: [Instruction]) fails Mistake {
+  claim succeeds == every each in instructions { each.has_sound_garden_limits() }
+
+  for instruction in instructions {
+    Instruction { id, gardens, garden_limits, .. } = instruction
+    if find_repeat(garden_limits.map(entry => entry.garden)) is some(garden) {
+      fail :repeated_garden_limit(id, garden)
+    }
+
+    for entry in garden_limits {
+      if gardens is some(wanted) and not wanted.has(entry.garden) {
+        fail :unwanted_garden(id, entry.garden)
+      }
     }
   }
 }

@@ -1,4 +1,4 @@
-import ./samples { lot, order, papers }
+import ./samples { lot, milima, order, papers }
 
 test "an instruction asks for its grade, from any of its gardens" {
   anywhere = order("A1", 3.00)
@@ -176,7 +176,7 @@ fn refusal(given: Papers) -> Mistake? {
 }
 
 test "a lot has one price, and has to be one that the instruction asks for" {
-  lots = [lot(1), Lot { ..lot(2), garden: "Milima" }, Lot { ..lot(3), grade: "BP1" }, lot(5)]
+  lots = [lot(1), milima(2), Lot { ..lot(3), grade: "BP1" }, lot(5)]
   (numbers, mistake): (List<Count>, Mistake) = each(
     ([2], :unwanted_lot("A", 2)),
     ([3], :unwanted_lot("A", 3)),
@@ -196,4 +196,35 @@ test "a price doesn't add a lot to those that an instruction names" {
   }
 
   expect refusal(papers([lot(1), lot(2)], [only_first])) == :unwanted_lot("A", 2)
+}
+
+fn pricing(id: Name, gardens: [Name]) -> Instruction {
+  garden_limits = gardens.map(garden => GardenLimit { garden, max_price: 2.50 })
+  Instruction { ..order(id, 3.00), garden_limits }
+}
+
+test "a garden has one entry, and has to be one that the instruction asks for" {
+  (limited, mistake): (List<Name>, Mistake) = each(
+    (["Milima"], :unwanted_garden("A", "Milima")),
+    (["Kangaita", "Gitugi"], :unwanted_garden("A", "Gitugi")),
+    (["Kangaita", "Kangaita"], :repeated_garden_limit("A", "Kangaita")),
+    (["kangaita"], :respelled_garden("A", "Kangaita", "kangaita")),
+  )
+  choosy = Instruction { ..pricing("A", limited), gardens: ["Kangaita"] }
+  expect refusal(papers([lot(1), milima(2)], [choosy])) == mistake
+}
+
+test "a limited garden has one spelling, even if no lot has it" {
+  mistake = Mistake.respelled_garden("B", "Gitugi", "gitugi")
+  expect refusal(papers([], [pricing("B", ["Gitugi", "gitugi"])])) == mistake
+  expect refusal(papers([], [pricing("A", ["Gitugi"]), pricing("B", ["gitugi"])])) == mistake
+
+  later = Instruction { ..order("C", 3.00), gardens: ["Gitugi"] }
+  expect refusal(papers([], [pricing("B", ["gitugi"]), later])) == mistake
+}
+
+test "an instruction isn't blamed for the catalog's two spellings" {
+  lots = [Lot { ..lot(1), garden: "kangaita" }, lot(2)]
+  expect refusal(papers(lots, [pricing("A", ["Kangaita"])]))
+    == :two_spellings("kangaita", "Kangaita")
 }

@@ -11,8 +11,12 @@ pub spec fn Instruction.describes(self, lot: Lot) -> Bool {
 
 // An instruction's price limit for a lot. The claims use this, and the code uses `price_limit`.
 pub spec fn Instruction.valuation(self, lot: Lot) -> Price {
-  for_lot = @lot_prices.first_where(entry => entry.lot == lot.number)?.max_price
-  for_lot else @max_price
+  if @lot_prices.find_where(entry => entry.lot == lot.number) is some(at) {
+    return @lot_prices[at].max_price
+  }
+
+  at = @garden_limits.find_where(entry => entry.garden == lot.garden) else return @max_price
+  @garden_limits[at].max_price
 }
 
 // With no repeats, a lot's number, a buyer's name or an instruction's id stands for one position.
@@ -49,9 +53,10 @@ spec fn is_in_order(papers: Papers) -> Bool {
     and have_one_spelling(buyers.map(buyer => buyer.name))
     and have_one_spelling(instructions.map(each => each.id))
     and have_one_spelling(lots.map(lot => lot.grade) + instructions.map(each => each.grade))
-    and have_one_spelling(gardens_in(lots, instructions))
+    and have_one_spelling(gardens_in(lots, instructions) + limited_gardens_in(instructions))
     and (every each in instructions { each.names_only_suitable(lots) })
     and (every each in instructions { each.has_sound_lot_lists(lots) })
+    and (every each in instructions { each.has_sound_garden_limits() })
     and (every each in instructions { buyers.any(buyer => buyer.name == each.buyer) })
     and every ids in splits { can_split(instructions, ids) }
 }
@@ -62,6 +67,20 @@ spec fn gardens_in(lots: [Lot], instructions: [Instruction]) -> [Name] {
 
 pub spec fn Instruction.named_gardens(self) -> [Name] {
   if @gardens is some(gardens) { gardens } else { [] }
+}
+
+spec fn limited_gardens_in(instructions: [Instruction]) -> [Name] {
+  instructions.flat_map(each => each.limited_gardens())
+}
+
+pub spec fn Instruction.limited_gardens(self) -> [Name] {
+  @garden_limits.map(entry => entry.garden)
+}
+
+spec fn Instruction.has_sound_garden_limits(self) -> Bool {
+  are_distinct(@limited_gardens()) and every entry in @garden_limits {
+    if @gardens is some(gardens) { gardens.has(entry.garden) }
+  }
 }
 
 spec fn have_one_spelling(names: [Name]) -> Bool {

@@ -6,6 +6,8 @@ pub fn lot(number: Count, sacks: Count = 40, reserve: Price = 2.00) -> Lot {
   Lot { number, garden: "Kangaita", grade: "PF1", sacks, kg_per_sack: 50, reserve }
 }
 
+pub fn milima(number: Count) -> Lot { Lot { ..lot(number), garden: "Milima" } }
+
 // The buyer is the id's first letter, so A1 and A2 are both from A.
 pub fn order(
   id: Name,

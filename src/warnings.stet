@@ -30,7 +30,10 @@ pub fn find(sale: Sale) -> List<Warning> {
     Instruction { id, grade, .. } = instruction
     if not grades.has(grade) { found.push(:unknown_grade(id, grade)) }
 
-    named = instruction.gardens else continue
+    var named = List<Name>()
+    if instruction.gardens is some(wanted) { named.extend(wanted) }
+    named.extend(instruction.garden_limits.map(entry => entry.garden))
+
     spec before = found
     var seen = Set<Text>()
     for at, garden in named {
@@ -47,10 +50,10 @@ pub fn find(sale: Sale) -> List<Warning> {
   found
 }
 
-// The grade comes first, and then the gardens as written.
+// The grade comes first, then `gardens` and then `garden_limits`, as written.
 spec fn warnings_due(lots: [Lot], instruction: Instruction) -> [Warning] {
   Instruction { id, grade, .. } = instruction
-  for_gardens = gardens_due(lots, id, instruction.named_gardens())
+  for_gardens = gardens_due(lots, id, instruction.named_gardens() + instruction.limited_gardens())
   if lots.any(lot => lot.grade == grade) { return for_gardens }
   [Warning.unknown_grade(id, grade)] + for_gardens
 }

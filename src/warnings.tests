@@ -1,3 +1,4 @@
+import ./sale { GardenLimit }
 import ./samples { lot, order, papers }
 
 fn asking(id: Name, grade: Name, gardens: [Name]) -> Instruction {
@@ -33,4 +34,19 @@ test "a garden's name doesn't count as a grade, nor a grade's as a garden" {
 
 test "an empty catalog has no grade" {
   expect warnings_of([], [order("A", 3.00)]) == [:unknown_grade("A", "PF1")]
+}
+
+test "gardens with limits are warned of once, after those that are asked for" {
+  garden_limits =
+    ["Gitugi", "Kangaita", "Milima"].map(garden => GardenLimit { garden, max_price: 1.50 })
+  orders = [
+    Instruction { ..asking("A", "PF1", ["Milima", "Kangaita", "Gitugi"]), garden_limits },
+    Instruction { ..order("B", 3.00), garden_limits },
+  ]
+  expect warnings_of([lot(1)], orders) == [
+    :unknown_garden("A", "Milima"),
+    :unknown_garden("A", "Gitugi"),
+    :unknown_garden("B", "Gitugi"),
+    :unknown_garden("B", "Milima"),
+  ]
 }

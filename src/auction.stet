@@ -1,13 +1,9 @@
 // Takes the catalog in order, and carries what each buyer has left from one lot to the next.
 part auction_terms
 
+import ./balances { Balance, Cap, is_reduced }
 import ./bidding { Bidder, Share, Verdict, sacks_won }
-import ./sale { Amount, Lot, Money, Sale, Usd }
-
-// What an instruction hasn't used yet. Lots are only counted if it limits them.
-pub data Balance { sacks: Amount, budget: Money, lots: Amount? }
-
-fn Balance.is_bidding(self) -> Bool { @sacks > 0 and @lots != 0 }
+import ./sale { Amount, Count, Lot, Money, Sale, Usd }
 
 pub data Outcome {
   verdicts: List<Verdict>,  // One for each lot, in the catalog's order.
@@ -21,11 +17,7 @@ type Ledger {
 
 fn Ledger.new(sale: Sale) -> Ledger {
   Ledger {
-    balances: sale.instructions.map(each => Balance {
-      sacks: each.sacks,
-      budget: each.budget,
-      lots: each.max_lots,
-    }),
+    balances: sale.instructions.map(each => Balance.new(each)),
     allowances: sale.buyers.map(buyer => buyer.spending_limit),
   }
 }
@@ -36,12 +28,13 @@ fn Ledger.bidder(self, sale: Sale, at: Size, lot: Lot) -> Bidder {
   instruction = sale.instructions[at]
   balance = @balances[at]
   buyer = sale.buyer_of[at]
-  if not (balance.is_bidding() and instruction.asks_for(lot)) { return Bidder.absent(buyer) }
+  sacks = balance.room_for(lot.garden)
+  if sacks == 0 or not instruction.asks_for(lot) { return Bidder.absent(buyer) }
 
   Bidder {
     buyer,
     max_price: instruction.price_limit(lot),
-    sacks: balance.sacks,
+    sacks,
     money: if @allowances[buyer] is some(left) {
       min(left, balance.budget)
     } else {
@@ -50,9 +43,9 @@ fn Ledger.bidder(self, sale: Sale, at: Size, lot: Lot) -> Bidder {
   }
 }
 
-fn Ledger.charge(edit self, sale: Sale, shares: [Share]) {
+fn Ledger.charge(edit self, sale: Sale, garden: Str, shares: [Share]) {
   proved require @is_for(sale)
-  proved require every share in shares { @covers(sale, share) }
+  proved require every share in shares { @covers(sale, garden, share) }
   proved require every j in 0..shares.size {
     every i in 0..j {
       sale.buyer_of[shares[i].instruction] != sale.buyer_of[shares[j].instruction]
@@ -62,9 +55,13 @@ fn Ledger.charge(edit self, sale: Sale, shares: [Share]) {
   claim never panics
   claim @is_for(sale)
   claim every at, before in old @balances {
-    @balances[at].sacks == before.sacks - sacks_won(shares, at)
-      and @balances[at].budget.units == before.budget.units - cents_spent(shares, at)
-      and is_reduced(before.lots, @balances[at].lots, lots_won(shares, at))
+    @balances[at].is_left_of(
+      before,
+      garden,
+      sacks_won(shares, at),
+      cents_spent(shares, at),
+      lots_won(shares, at),
+    )
   }
 
   claim every buyer, before in old @allowances {
@@ -72,12 +69,9 @@ fn Ledger.charge(edit self, sale: Sale, shares: [Share]) {
   }
 
   for done, share in shares {
-    invariant @is_for(sale) and every at in done..shares.size { @covers(sale, shares[at]) }
+    invariant @is_for(sale) and every at in done..shares.size { @covers(sale, garden, shares[at]) }
 
-    edit balance = @balances[share.instruction]
-    balance.sacks -= share.sacks
-    balance.budget -= share.cost
-    if edit balance.lots is some(left) { left -= 1 }
+    @balances[share.instruction].spend(garden, share.sacks, share.cost)
     if edit @allowances[sale.buyer_of[share.instruction]] is some(left) { left -= share.cost }
   }
 }
@@ -99,6 +93,14 @@ pub fn run(sale: Sale) -> Outcome {
       and if instruction.max_lots is some(most) {
         result.verdicts.sum(each => lots_won(each.shares(), at)) <= most
       }
+  }
+
+  claim every at, instruction in sale.instructions {
+    every entry in instruction.garden_limits {
+      if entry.max_sacks is some(most) {
+        sacks_from(sale, result.verdicts, at, entry.garden) <= most
+      }
+    }
   }
 
   claim every at, buyer in sale.buyers {
@@ -128,7 +130,7 @@ pub fn run(sale: Sale) -> Outcome {
     prove bidders == bidders_after(sale, verdicts, lot)
     verdict = bidding.sell(lot, bidders, sale.splits)
     prove follows_the_bids(sale, verdicts, lot, verdict)
-    ledger.charge(sale, verdict.shares())
+    ledger.charge(sale, lot.garden, verdict.shares())
     verdicts.push(verdict)
   }
 

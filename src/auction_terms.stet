@@ -18,22 +18,27 @@ pub spec fn cents_billed(sale: Sale, shares: [Share], buyer: Int) -> Int {
   })
 }
 
+// The sacks that an instruction got from one garden, given the verdicts on the first of the lots.
+pub spec fn sacks_from(sale: Sale, verdicts: [Verdict], at: Int, garden: Str) -> Int {
+  claim result >= 0
+
+  last = verdicts.last() else return 0
+  earlier = verdicts[..verdicts.size - 1]
+  is_from_there = sale.lots.get(earlier.size) is some(lot) and lot.garden == garden
+  sacks_from(sale, earlier, at, garden)
+    + if is_from_there { sacks_won(last.shares(), at) } else { 0 }
+}
+
 spec fn Ledger.is_for(self, sale: Sale) -> Bool {
   @balances.size == sale.instructions.size and @allowances.size == sale.buyers.size
 }
 
-// Whether a limit that's optional has gone down by `used`.
-spec fn is_reduced(before: Int?, after: Int?, used: Int) -> Bool {
-  if before is some(limit) { after is some(left) and left == limit - used } else { after is none }
-}
-
-spec fn Ledger.covers(self, sale: Sale, share: Share) -> Bool {
+spec fn Ledger.covers(self, sale: Sale, garden: Str, share: Share) -> Bool {
   balance = @balances.get(share.instruction) else return false
   buyer = sale.buyer_of.get(share.instruction) else return false
   allowance = @allowances.get(buyer) else return false
-  share.sacks <= balance.sacks
+  balance.has_room(garden, share.sacks)
     and share.cost <= balance.budget
-    and balance.lots != 0
     and if allowance is some(left) { share.cost <= left }
 }
 
@@ -54,33 +59,60 @@ pub spec fn is_as_instructed(sale: Sale, lot: Lot, verdict: Verdict) -> Bool {
 // Each balance is what the instruction allowed, less what the verdicts gave it.
 spec fn are_left_after(sale: Sale, verdicts: [Verdict], balances: [Balance]) -> Bool {
   balances.size == sale.instructions.size and every at, instruction in sale.instructions {
+    balance = balances[at]
     sacks = verdicts.sum(each => sacks_won(each.shares(), at))
     cents = verdicts.sum(each => cents_spent(each.shares(), at))
     lots = verdicts.sum(each => lots_won(each.shares(), at))
-    balances[at].sacks == instruction.sacks - sacks
-      and balances[at].budget.units == instruction.budget.units - cents
-      and is_reduced(instruction.max_lots, balances[at].lots, lots)
+    balance.sacks == instruction.sacks - sacks
+      and balance.budget.units == instruction.budget.units - cents
+      and is_reduced(instruction.max_lots, balance.lots, lots)
+      and balance.caps.size == instruction.garden_limits.size
+      and every place, entry in instruction.garden_limits {
+        cap = balance.caps[place]
+        cap.garden == entry.garden
+          and is_reduced(entry.max_sacks, cap.sacks, sacks_from(sale, verdicts, at, entry.garden))
+      }
   }
 }
 
-// What an instruction can put toward a lot, going by the papers and the earlier lots' verdicts, and
-// not by the ledger.
+// What an instruction has left, going by the papers and the earlier lots' verdicts, and not by the
+// ledger. No amount is ever negative in a real sale, since nobody exceeds a limit.
+spec fn balance_after(sale: Sale, earlier: [Verdict], at: Int) -> Balance {
+  require 0 <= at < sale.instructions.size
+
+  instruction = sale.instructions[at]
+  cents = earlier.sum(each => cents_spent(each.shares(), at))
+  Balance {
+    sacks: max(instruction.sacks - earlier.sum(each => sacks_won(each.shares(), at)), 0),
+    budget: Usd.units(max(instruction.budget.units - cents, 0)),
+    lots: rest_of(instruction.max_lots, earlier.sum(each => lots_won(each.shares(), at))),
+    caps: instruction.garden_limits.map(entry => Cap {
+      garden: entry.garden,
+      sacks: rest_of(entry.max_sacks, sacks_from(sale, earlier, at, entry.garden)),
+    }),
+  }
+}
+
+spec fn rest_of(limit: Count?, used: Int) -> Amount? {
+  most = limit else return none
+  max(most - used, 0)
+}
+
+// What an instruction can put toward a lot.
 spec fn bidder_after(sale: Sale, earlier: [Verdict], lot: Lot, at: Int) -> Bidder {
   require 0 <= at < sale.instructions.size
 
   instruction = sale.instructions[at]
   buyer = sale.buyer_of[at]
-  lots = earlier.sum(each => lots_won(each.shares(), at))
-  is_bidding = instruction.describes(lot) and if instruction.max_lots is some(most) { lots < most }
-  sacks = instruction.sacks - earlier.sum(each => sacks_won(each.shares(), at))
-  if not is_bidding or sacks <= 0 { return Bidder.absent(buyer) }
+  balance = balance_after(sale, earlier, at)
+  sacks = balance.room_for(lot.garden)
+  if sacks == 0 or not instruction.describes(lot) { return Bidder.absent(buyer) }
 
-  var cents = instruction.budget.units - earlier.sum(each => cents_spent(each.shares(), at))
+  var cents = balance.budget.units
   if sale.buyers[buyer].spending_limit is some(limit) {
     cents = min(cents, limit.units - earlier.sum(each => cents_billed(sale, each.shares(), buyer)))
   }
 
-  // The money is never negative in a real sale, since nobody exceeds a limit.
   Bidder { buyer, max_price: instruction.valuation(lot), sacks, money: Usd.units(max(cents, 0)) }
 }
 

@@ -16,7 +16,7 @@ fn Auctioneer.receipts(self) -> List<Purchase> { @sold.flat_map(sold => sold.pur
 fn top_cents(order: Instruction, lot: Lot) -> Int {
   var price = order.max_price
   for entry in order.garden_limits {
-    if entry.garden == lot.garden { price = entry.max_price }
+    if entry.garden == lot.garden and entry.max_price is some(most) { price = most }
   }
 
   for entry in order.lot_prices {
@@ -37,6 +37,15 @@ fn Auctioneer.would_take(self, order: Instruction, lot: Lot, sacks: Int, cents: 
   if order.max_lots is some(most) and own.size >= most { return false }
   if buyer.spending_limit is some(limit) and firms.sum(each => each.cost) + cost > limit {
     return false
+  }
+
+  for entry in order.garden_limits {
+    if entry.garden != lot.garden { continue }
+    got = @sold
+      .filter(sold => sold.lot.garden == lot.garden)
+      .flat_map(sold => sold.purchases)
+      .filter(receipt => receipt.instruction == order.id)
+    if entry.max_sacks is some(most) and got.sum(each => each.sacks) + sacks > most { return false }
   }
 
   order.grade == lot.grade
@@ -172,9 +181,10 @@ fn tasted_papers(seed: u64) -> Papers {
     for number in 0..3 {
       garden: Name = "garden {number}"
       if order.gardens is some(gardens) and not gardens.has(garden) { continue }
-      if rng.below(3) == 0 {
-        order.garden_limits.push(GardenLimit { garden, max_price: random_price(edit rng) })
-      }
+      var entry = GardenLimit { garden }
+      if rng.below(3) == 0 { entry.max_price = random_price(edit rng) }
+      if rng.below(3) == 0 { entry.max_sacks = 1 + rng.below(8) }
+      if entry != GardenLimit { garden } { order.garden_limits.push(entry) }
     }
 
     for lot in papers.lots {

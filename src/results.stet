@@ -2,7 +2,8 @@
 part results_terms
 
 import json { Json }
-import ./auction { Balance, cents_billed, cents_spent, lots_won }
+import ./auction { cents_billed, cents_spent, lots_won, sacks_from }
+import ./balances { Balance }
 import ./bidding { Share, Verdict, sacks_won }
 import ./sale { Instruction, Lot, Money, Price, Sale }
 
@@ -39,6 +40,7 @@ pub fn Results.of(sale: Sale) -> Results {
   // These are what a grower or a buyer could check, with just the papers and the results.
   claim every entry in result.sold { entry.keeps_to_papers(sale) }
   claim every instruction in sale.instructions { is_within_limits(instruction, result.sold) }
+  claim every instruction in sale.instructions { is_within_caps(instruction, result.sold) }
   claim every buyer in sale.buyers {
     if buyer.spending_limit is some(limit) {
       result.sold.sum(each => cents_owed(each.purchases, buyer.name)) <= limit.units

@@ -1,4 +1,5 @@
-import ./samples { lot, order, papers }
+import ./sale { GardenLimit }
+import ./samples { lot, milima, order, papers }
 
 test "the results name the buyers, the unsold lots and the unfilled instructions" {
   lots = [lot(11), lot(12, reserve: 2.60), lot(13, sacks: 200), lot(14)]
@@ -66,5 +67,26 @@ test "an instruction whose one lot is a share stops bidding, and is unfilled" {
     sold: [Sold { lot: lots[0], price: 2.51, purchases }],
     unsold: [Unsold { lot: lots[1], best_bid: none }],
     unfilled: [short("A", 80, 40, 4980)],
+  }
+}
+
+test "a garden's cap covers the whole sale, and may leave room for a share" {
+  lots = [lot(1), lot(2), milima(3)]
+  garden_limits: List<GardenLimit> = [GardenLimit { garden: "Kangaita", max_sacks: 70 }]
+  orders = [
+    Instruction { ..order("A", 3.00, 120, 20_000), garden_limits },
+    order("B", 3.00, 20, 20_000),
+  ]
+  first = Sold { lot: lots[0], price: 2.00, purchases: [bought("A", 40, 4000)] }
+  third = Sold { ..first, lot: lots[2] }
+
+  alone = Results.of(Sale.new(papers(lots, orders)))
+  expect alone.sold == [first, third] and alone.unsold == [Unsold { lot: lots[1], best_bid: none }]
+
+  purchases = [bought("A", 20, 2000), bought("B", 20, 2000)]
+  expect Results.of(Sale.new(papers(lots, orders, [["A", "B"]]))) == Results {
+    sold: [first, Sold { lot: lots[1], price: 2.00, purchases }, third],
+    unsold: [],
+    unfilled: [short("A", 120, 100, 10_000)],
   }
 }

@@ -62,6 +62,18 @@ spec fn cents_owed(purchases: [Purchase], buyer: Str) -> Int {
   purchases.sum(each => if each.buyer == buyer { each.cost.units } else { 0 })
 }
 
+spec fn sacks_bought_from(sold: [Sold], id: Str, garden: Str) -> Int {
+  sold.sum(each => if each.lot.garden == garden { sacks_bought(each.purchases, id) } else { 0 })
+}
+
+spec fn is_within_caps(instruction: Instruction, sold: [Sold]) -> Bool {
+  every entry in instruction.garden_limits {
+    if entry.max_sacks is some(most) {
+      sacks_bought_from(sold, instruction.id, entry.garden) <= most
+    }
+  }
+}
+
 spec fn is_within_limits(instruction: Instruction, sold: [Sold]) -> Bool {
   id = instruction.id
   sold.sum(each => sacks_bought(each.purchases, id)) <= instruction.sacks
@@ -136,6 +148,9 @@ spec fn have_same_totals(sale: Sale, verdicts: [Verdict], sold: [Sold]) -> Bool 
         == verdicts.sum(each => lots_won(each.shares(), at))
       and sold.sum(each => cents_paid(each.purchases, id))
         == verdicts.sum(each => cents_spent(each.shares(), at))
+      and every entry in instruction.garden_limits {
+        sacks_bought_from(sold, id, entry.garden) == sacks_from(sale, verdicts, at, entry.garden)
+      }
   }
 }
 

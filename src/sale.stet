@@ -37,7 +37,12 @@ pub data Buyer {
 pub type Gardens = List<Name> where it.size > 0, "can't be empty: leave it out for any garden"
 pub type LotNumbers = List<Count> where it.size > 0, "can't be empty: leave it out for any lot"
 
-pub data GardenLimit { garden: Name, max_price: Price }
+// A sale is refused unless this has at least one of its limits.
+pub data GardenLimit {
+  garden: Name,
+  max_price: Price? = none,
+  max_sacks: Count? = none,  // This covers the whole sale, and counts shares of split lots.
+}
 
 pub data LotPrice { lot: Count, max_price: Price }
 
@@ -98,6 +103,7 @@ pub type Mistake =
   | repeated_lot_price(instruction: Text, number: Int)
   | repeated_garden_limit(instruction: Text, garden: Text)
   | unwanted_garden(instruction: Text, garden: Text)
+  | empty_garden_limit(instruction: Text, garden: Text)
   | respelled_garden(instruction: Text, first: Text, second: Text)
   | two_spellings(first: Text, second: Text)
   | unknown_partner(id: Text)
@@ -123,6 +129,8 @@ pub Mistake is Shown {
         "instruction \"{id}\" has garden {spelling.quoted(garden)} twice in garden_limits"
       :unwanted_garden(id, garden) =>
         "instruction \"{id}\" limits garden {spelling.quoted(garden)}, which it doesn't ask for"
+      :empty_garden_limit(id, garden) =>
+        "instruction \"{id}\" has no max_price or max_sacks for garden {spelling.quoted(garden)}"
       :respelled_garden(id, first, second) =>
         "instruction \"{id}\" spells garden {spelling.quoted(first)} as {spelling.quoted(second)}"
       :two_spellings(first, second) =>
@@ -316,6 +324,10 @@ fn check_garden_limits(instructions: [Instruction]) fails Mistake {
     for entry in garden_limits {
       if gardens is some(wanted) and not wanted.has(entry.garden) {
         fail :unwanted_garden(id, entry.garden)
+      }
+
+      if entry.max_price is none and entry.max_sacks is none {
+        fail :empty_garden_limit(id, entry.garden)
       }
     }
   }

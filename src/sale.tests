@@ -228,3 +228,8 @@ test "an instruction isn't blamed for the catalog's two spellings" {
   expect refusal(papers(lots, [pricing("A", ["Kangaita"])]))
     == :two_spellings("kangaita", "Kangaita")
 }
+
+test "a garden's entry needs a limit" {
+  vague = Instruction { ..order("A", 3.00), garden_limits: [GardenLimit { garden: "Kangaita" }] }
+  expect refusal(papers([lot(1)], [vague])) == :empty_garden_limit("A", "Kangaita")
+}

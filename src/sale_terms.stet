@@ -16,7 +16,7 @@ pub spec fn Instruction.valuation(self, lot: Lot) -> Price {
   }
 
   at = @garden_limits.find_where(entry => entry.garden == lot.garden) else return @max_price
-  @garden_limits[at].max_price
+  @garden_limits[at].max_price else @max_price
 }
 
 // With no repeats, a lot's number, a buyer's name or an instruction's id stands for one position.
@@ -79,7 +79,8 @@ pub spec fn Instruction.limited_gardens(self) -> [Name] {
 
 spec fn Instruction.has_sound_garden_limits(self) -> Bool {
   are_distinct(@limited_gardens()) and every entry in @garden_limits {
-    if @gardens is some(gardens) { gardens.has(entry.garden) }
+    (entry.max_price is not none or entry.max_sacks is not none)
+      and if @gardens is some(gardens) { gardens.has(entry.garden) }
   }
 }
 

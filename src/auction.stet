@@ -1,7 +1,8 @@
 // Takes the catalog in order, and carries what each buyer has left from one lot to the next.
 part auction_terms
 
-import ./balances { Balance, Cap, is_reduced }
+import ./accounts { Account, choices_among, not_set_aside }
+import ./balances { Balance, Cap, is_reduced, rest_of }
 import ./bidding { Bidder, Share, Verdict, sacks_won }
 import ./sale { Amount, Count, Lot, Money, Sale, Usd }
 
@@ -11,14 +12,26 @@ pub data Outcome {
 }
 
 type Ledger {
-  balances: List<Balance>,
+  accounts: List<Account>,   // One for each instruction.
   allowances: List<Money?>,  // What each buyer may still spend, if they set a limit.
 }
 
 fn Ledger.new(sale: Sale) -> Ledger {
   Ledger {
-    balances: sale.instructions.map(each => Balance.new(each)),
+    accounts: sale.instructions.map(each => Account.new(each, sale.lots)),
     allowances: sale.buyers.map(buyer => buyer.spending_limit),
+  }
+}
+
+// Frees what was set aside for the lot at this position, which is the next to be offered.
+fn Ledger.release(edit self, sale: Sale, position: Size) {
+  proved require position < sale.lots.size and @awaits(sale, sale.lots[position..])
+  claim @awaits(sale, sale.lots[position + 1..])
+  claim @balances() == (old self).balances() and @allowances == old @allowances
+
+  number = sale.lots[position].number
+  for at, instruction in sale.instructions {
+    if instruction.first_choices.has(number) { @accounts[at].release_next_choice() }
   }
 }
 
@@ -26,7 +39,8 @@ fn Ledger.bidder(self, sale: Sale, at: Size, lot: Lot) -> Bidder {
   proved require @is_for(sale) and at < sale.instructions.size
 
   instruction = sale.instructions[at]
-  balance = @balances[at]
+  account = @accounts[at]
+  balance = if instruction.first_choices.has(lot.number) { account.balance } else { account.spare }
   buyer = sale.buyer_of[at]
   sacks = balance.room_for(lot.garden)
   if sacks == 0 or not instruction.asks_for(lot) { return Bidder.absent(buyer) }
@@ -54,14 +68,15 @@ fn Ledger.charge(edit self, sale: Sale, garden: Str, shares: [Share]) {
 
   claim never panics
   claim @is_for(sale)
-  claim every at, before in old @balances {
-    @balances[at].is_left_of(
-      before,
-      garden,
-      sacks_won(shares, at),
-      cents_spent(shares, at),
-      lots_won(shares, at),
-    )
+  claim every at, before in old @accounts {
+    @accounts[at].choices == before.choices
+      and @accounts[at].balance.is_left_of(
+        before.balance,
+        garden,
+        sacks_won(shares, at),
+        cents_spent(shares, at),
+        lots_won(shares, at),
+      )
   }
 
   claim every buyer, before in old @allowances {
@@ -71,7 +86,7 @@ fn Ledger.charge(edit self, sale: Sale, garden: Str, shares: [Share]) {
   for done, share in shares {
     invariant @is_for(sale) and every at in done..shares.size { @covers(sale, garden, shares[at]) }
 
-    @balances[share.instruction].spend(garden, share.sacks, share.cost)
+    @accounts[share.instruction].spend(garden, share.sacks, share.cost)
     if edit @allowances[sale.buyer_of[share.instruction]] is some(left) { left -= share.cost }
   }
 }
@@ -117,7 +132,8 @@ pub fn run(sale: Sale) -> Outcome {
       follows_the_bids(sale, verdicts[..at], sale.lots[at], each)
     }
 
-    invariant are_left_after(sale, verdicts, ledger.balances)
+    invariant ledger.awaits(sale, sale.lots[done..])
+    invariant are_left_after(sale, verdicts, ledger.balances())
     invariant every at, buyer in sale.buyers {
       is_reduced(
         buyer.spending_limit?.units,
@@ -126,6 +142,7 @@ pub fn run(sale: Sale) -> Outcome {
       )
     }
 
+    ledger.release(sale, done)
     bidders = List.filled_by(sale.instructions.size, at => ledger.bidder(sale, at, lot))
     prove bidders == bidders_after(sale, verdicts, lot)
     verdict = bidding.sell(lot, bidders, sale.splits)
@@ -134,5 +151,5 @@ pub fn run(sale: Sale) -> Outcome {
     verdicts.push(verdict)
   }
 
-  Outcome { verdicts, balances: ledger.balances }
+  Outcome { verdicts, balances: ledger.accounts.map(account => account.balance) }
 }

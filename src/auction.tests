@@ -1,4 +1,4 @@
-import ./sale { Count, GardenLimit, Instruction, LotPrice, Papers, Price }
+import ./sale { Count, GardenLimit, Instruction, LotPrice, Money, Name, Papers, Price }
 import ./samples { lot, milima, order, papers }
 
 // Describes how each lot ended, as in "2.51 A1:40, no bid".
@@ -216,4 +216,67 @@ test "a lot's price comes before its garden's, and that before the instruction's
     order("C", 2.70, 80, 20_000),
   ]
   expect story(papers([milima(1), milima(2), lot(3)], orders)) == "2.41 C:40, 3.21 A:40, 2.71 A:40"
+}
+
+fn waiting(
+  id: Name,
+  first_choices: [Count],
+  sacks: Count = 40,
+  budget: Money = 20_000,
+) -> Instruction {
+  Instruction { ..order(id, 3.00, sacks, budget), first_choices }
+}
+
+test "sacks and lots are kept for a first choice, until it has passed" {
+  patient = each(waiting("A", [2]), Instruction { ..waiting("A", [2], 120), max_lots: 1 })
+  early = Instruction { ..order("B", 2.50, 40, 20_000), lots: [1] }
+  rival = Instruction { ..order("C", 3.50, 40, 20_000), lots: [2] }
+  lots = [lot(1), lot(2), lot(3)]
+  expect story(papers(lots, [patient, early])) == "2.00 B:40, 2.00 A:40, no bid"
+  expect story(papers(lots, [patient, early, rival])) == "2.00 B:40, 3.01 C:40, 2.00 A:40"
+}
+
+test "an earlier lot is bought with spare money, or as another first choice" {
+  patient = each(waiting("A", [2], 80, 10_000), waiting("A", [2, 1], 80, 9000))
+  expect story(papers([lot(1), lot(2)], [patient])) == "2.00 A:40, 2.00 A:40"
+}
+
+test "sacks that are set aside count against their garden's cap" {
+  garden_limits: List<GardenLimit> = [GardenLimit { garden: "Kangaita", max_sacks: 60 }]
+  orders = [Instruction { ..waiting("A", [7], 120), garden_limits }, order("B", 3.00, 20, 20_000)]
+  expect story(papers([lot(9), milima(8), lot(7)], orders, [["A", "B"]]))
+    == "2.00 A:20 B:20, 2.00 A:40, 2.00 A:40"
+}
+
+test "a choice that its garden's cap leaves no sacks for doesn't keep a lot" {
+  garden_limits: List<GardenLimit> = [GardenLimit { garden: "Kangaita", max_sacks: 40 }]
+  patient = Instruction { ..waiting("A", [2, 3], 120), garden_limits, max_lots: 2 }
+  expect story(papers([milima(1), lot(2), lot(3)], [patient])) == "2.00 A:40, 2.00 A:40, no bid"
+}
+
+test "choices set aside in the catalog's order, each at its own price limit" {
+  lot_prices: List<LotPrice> = [LotPrice { lot: 3, max_price: 3.50 }]
+  var patient = Instruction { ..waiting("A", [2, 3], 80, 9000), lot_prices }
+  lots = [milima(1), lot(3), lot(2)]
+  expect story(papers(lots, [patient])) == "no bid, 2.00 A:40, 2.00 A:40"
+
+  // With room for only one of them, it keeps $7,000 for lot 3, and nothing for lot 2.
+  patient.garden_limits = [GardenLimit { garden: "Kangaita", max_sacks: 40 }]
+  expect story(papers(lots, [patient])) == "only 1.00, 2.00 A:40, no bid"
+}
+
+test "a first choice is waited for even if it can't be won" {
+  out_of_reach = each(lot(2, sacks: 60), lot(2, reserve: 3.01))
+  expect story(papers([lot(1), out_of_reach], [waiting("A", [2])])).starts_with("no bid, ")
+}
+
+test "a first choice wins no tie" {
+  expect story(papers([lot(1)], [order("B", 3.00), waiting("A", [1])])) == "3.00 B:40"
+}
+
+test "a choice whose cost is too large to hold sets aside the whole budget" {
+  most = Int.max_value()
+  huge = Lot { ..lot(2, most - 40), kg_per_sack: most }
+  expect story(papers([lot(1), huge, lot(3)], [waiting("A", [2], most, Usd.units(most))]))
+    == "no bid, no bid, 2.00 A:40"
 }

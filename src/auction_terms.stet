@@ -30,11 +30,20 @@ pub spec fn sacks_from(sale: Sale, verdicts: [Verdict], at: Int, garden: Str) ->
 }
 
 spec fn Ledger.is_for(self, sale: Sale) -> Bool {
-  @balances.size == sale.instructions.size and @allowances.size == sale.buyers.size
+  @accounts.size == sale.instructions.size and @allowances.size == sale.buyers.size
+}
+
+spec fn Ledger.balances(self) -> [Balance] { @accounts.map(account => account.balance) }
+
+// Each instruction is waiting for just those of these lots that are its first choices.
+spec fn Ledger.awaits(self, sale: Sale, lots: [Lot]) -> Bool {
+  @is_for(sale) and every at, instruction in sale.instructions {
+    @accounts[at].choices == choices_among(instruction, lots)
+  }
 }
 
 spec fn Ledger.covers(self, sale: Sale, garden: Str, share: Share) -> Bool {
-  balance = @balances.get(share.instruction) else return false
+  balance = @accounts.get(share.instruction)?.balance else return false
   buyer = sale.buyer_of.get(share.instruction) else return false
   allowance = @allowances.get(buyer) else return false
   balance.has_room(garden, share.sacks)
@@ -93,9 +102,12 @@ spec fn balance_after(sale: Sale, earlier: [Verdict], at: Int) -> Balance {
   }
 }
 
-spec fn rest_of(limit: Count?, used: Int) -> Amount? {
-  most = limit else return none
-  max(most - used, 0)
+// The part of that which isn't set aside for first choices that come after the next lot.
+spec fn spare_after(sale: Sale, earlier: [Verdict], at: Int) -> Balance {
+  require 0 <= at < sale.instructions.size
+
+  later = sale.lots[min(earlier.size + 1, sale.lots.size)..]
+  not_set_aside(balance_after(sale, earlier, at), choices_among(sale.instructions[at], later))
 }
 
 // What an instruction can put toward a lot.
@@ -104,7 +116,13 @@ spec fn bidder_after(sale: Sale, earlier: [Verdict], lot: Lot, at: Int) -> Bidde
 
   instruction = sale.instructions[at]
   buyer = sale.buyer_of[at]
-  balance = balance_after(sale, earlier, at)
+  is_first_choice = instruction.first_choices.has(lot.number)
+  balance = if is_first_choice {
+    balance_after(sale, earlier, at)
+  } else {
+    spare_after(sale, earlier, at)
+  }
+
   sacks = balance.room_for(lot.garden)
   if sacks == 0 or not instruction.describes(lot) { return Bidder.absent(buyer) }
 
@@ -120,7 +138,7 @@ spec fn bidders_after(sale: Sale, earlier: [Verdict], lot: Lot) -> [Bidder] {
   range_list(0, sale.instructions.size).map(at => bidder_after(sale, earlier, lot, at))
 }
 
-// The verdict is the one that the bids call for, when everyone bids with all that they have left.
+// The verdict is the one that the bids call for, when everyone bids with all that they may use.
 spec fn follows_the_bids(sale: Sale, earlier: [Verdict], lot: Lot, verdict: Verdict) -> Bool {
   opaque
   bidders = bidders_after(sale, earlier, lot)

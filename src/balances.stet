@@ -1,5 +1,5 @@
 // What one instruction has left, and what a purchase takes from that.
-import ./sale { Amount, Count, Instruction, Money, Name }
+import ./sale { Amount, Count, Instruction, Money, Name, Usd }
 
 // What an instruction hasn't used yet. Lots are only counted if it limits them.
 pub data Balance {
@@ -43,6 +43,7 @@ pub fn Balance.room_for(self, garden: Str) -> Amount {
 pub fn Balance.spend(edit self, garden: Str, sacks: Count, cost: Money) {
   proved require @has_room(garden, sacks) and cost <= @budget
   claim @is_left_of(old self, garden, sacks, cost.units, 1)
+  claim self == (old self).less(garden, sacks, cost.units)
 
   @sacks -= sacks
   @budget -= cost
@@ -57,6 +58,28 @@ pub spec fn Balance.has_room(self, garden: Str, sacks: Int) -> Bool {
   sacks <= @sacks and @lots != 0 and every cap in @caps {
     if cap.garden == garden and cap.sacks is some(left) { sacks <= left }
   }
+}
+
+// What one more lot would leave. A cost that's over the budget takes all of it.
+pub spec fn Balance.less(self, garden: Str, sacks: Int, cents: Int) -> Balance {
+  require sacks >= 0 and cents >= 0
+
+  Balance {
+    sacks: max(@sacks - sacks, 0),
+    budget: Usd.units(max(@budget.units - cents, 0)),
+    lots: rest_of(@lots, 1),
+    caps: @caps.map(cap => Cap {
+      ..cap,
+      sacks: rest_of(cap.sacks, if cap.garden == garden { sacks } else { 0 }),
+    }),
+  }
+}
+
+pub spec fn rest_of(limit: Amount?, used: Int) -> Amount? {
+  require used >= 0
+
+  most = limit else return none
+  max(most - used, 0)
 }
 
 // Whether this is what's left of `before`, once that much has gone on one garden's tea.

@@ -26,32 +26,74 @@ fn top_cents(order: Instruction, lot: Lot) -> Int {
   price.units
 }
 
-fn Auctioneer.would_take(self, order: Instruction, lot: Lot, sacks: Int, cents: Int) -> Bool {
-  own = @receipts().filter(receipt => receipt.instruction == order.id)
-  firms = @receipts().filter(receipt => receipt.buyer == order.buyer)
-  buyer = @papers.buyers.first_where(each => each.name == order.buyer) else panic("no such buyer")
-  cost = Usd.units(sacks * lot.kg_per_sack * cents)
+// What one lot has taken of an instruction, whether it was bought or is only waited for.
+data Slip { garden: Text, sacks: Int, cents: Int }
 
+fn Auctioneer.slips(self, order: Instruction) -> List<Slip> {
+  @sold.flat_map(sold => {
+    own = sold.purchases.filter(receipt => receipt.instruction == order.id)
+    own.map(receipt => Slip {
+      garden: sold.lot.garden,
+      sacks: receipt.sacks,
+      cents: receipt.cost.units,
+    })
+  })
+}
+
+fn still_wants(order: Instruction, slips: [Slip], lot: Lot, sacks: Int) -> Bool {
+  if order.max_lots is some(most) and slips.size >= most { return false }
+
+  from_garden = slips.filter(slip => slip.garden == lot.garden).sum(slip => slip.sacks)
+  for entry in order.garden_limits {
+    if entry.garden == lot.garden and entry.max_sacks is some(most) and from_garden + sacks > most {
+      return false
+    }
+  }
+
+  slips.sum(slip => slip.sacks) + sacks <= order.sacks
+}
+
+// Writes a slip for each first choice that's listed after this lot, counting a sack at a time.
+fn Auctioneer.set_aside(self, order: Instruction, offered: Lot) -> List<Slip> {
+  var kept = List<Slip>(), is_later = false
+  for lot in @papers.lots {
+    if is_later and order.first_choices.has(lot.number) {
+      slips = @slips(order) + kept
+      var sacks = 0
+      while sacks < lot.sacks and still_wants(order, slips, lot, sacks + 1) { sacks += 1 }
+
+      rest = order.budget.units - slips.sum(slip => slip.cents)
+      cents = min(sacks * lot.kg_per_sack * top_cents(order, lot), rest)
+      if sacks > 0 { kept.push(Slip { garden: lot.garden, sacks, cents }) }
+    }
+
+    if lot == offered { is_later = true }
+  }
+
+  kept
+}
+
+fn Auctioneer.would_take(self, order: Instruction, lot: Lot, sacks: Int, cents: Int) -> Bool {
+  if order.grade != lot.grade or cents > top_cents(order, lot) { return false }
   if order.gardens is some(gardens) and not gardens.has(lot.garden) { return false }
   if order.lots is some(numbers) and not numbers.has(lot.number) { return false }
-  if order.max_lots is some(most) and own.size >= most { return false }
-  if buyer.spending_limit is some(limit) and firms.sum(each => each.cost) + cost > limit {
+
+  var own = List<Slip>(), firms = List<Slip>()
+  for other in @papers.instructions {
+    if other.buyer != order.buyer { continue }
+    var slips = @slips(other)
+    firms.extend(slips)
+    if not order.first_choices.has(lot.number) { slips += @set_aside(other, lot) }
+    if other.id == order.id { own = slips }
+  }
+
+  buyer = @papers.buyers.first_where(each => each.name == order.buyer) else panic("no such buyer")
+  cost = sacks * lot.kg_per_sack * cents
+  if buyer.spending_limit is some(limit) and firms.sum(slip => slip.cents) + cost > limit.units {
     return false
   }
 
-  for entry in order.garden_limits {
-    if entry.garden != lot.garden { continue }
-    got = @sold
-      .filter(sold => sold.lot.garden == lot.garden)
-      .flat_map(sold => sold.purchases)
-      .filter(receipt => receipt.instruction == order.id)
-    if entry.max_sacks is some(most) and got.sum(each => each.sacks) + sacks > most { return false }
-  }
-
-  order.grade == lot.grade
-    and cents <= top_cents(order, lot)
-    and own.sum(each => each.sacks) + sacks <= order.sacks
-    and own.sum(each => each.cost) + cost <= order.budget
+  still_wants(order, own, lot, sacks) and own.sum(slip => slip.cents) + cost <= order.budget.units
 }
 
 // Offers the pallets one at a time. Returns no hands unless every sack is taken.
@@ -189,6 +231,7 @@ fn tasted_papers(seed: u64) -> Papers {
 
     for lot in papers.lots {
       if not order.asks_for(lot) { continue }
+      if rng.below(4) == 0 { order.first_choices.push(lot.number) }
       if rng.below(4) == 0 {
         order.lot_prices.push(LotPrice { lot: lot.number, max_price: random_price(edit rng) })
       }

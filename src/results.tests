@@ -90,3 +90,12 @@ test "a garden's cap covers the whole sale, and may leave room for a share" {
     unfilled: [short("A", 120, 100, 10_000)],
   }
 }
+
+test "money that's set aside lowers the best bid, and waiting may leave an order unfilled" {
+  patient = Instruction { ..order("A", 3.00, 80, 9000), first_choices: [2] }
+  expect Results.of(Sale.new(papers([lot(1), lot(2)], [patient]))) == Results {
+    sold: [Sold { lot: lot(2), price: 2.00, purchases: [bought("A", 40, 4000)] }],
+    unsold: [Unsold { lot: lot(1), best_bid: 1.50 }],
+    unfilled: [short("A", 80, 40, 5000)],
+  }
+}

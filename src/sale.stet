@@ -58,6 +58,7 @@ pub data Instruction {
   budget: Money,
   garden_limits: List<GardenLimit> = [],
   lot_prices: List<LotPrice> = [],
+  first_choices: List<Count> = [],  // The numbers of the lots that it waits for, in any order.
 }
 
 // Whether the lot is tea of the kind that was asked for, whatever its size and price.
@@ -101,6 +102,7 @@ pub type Mistake =
   | unsuitable_lot(instruction: Text, number: Int)
   | unwanted_lot(instruction: Text, number: Int)
   | repeated_lot_price(instruction: Text, number: Int)
+  | repeated_first_choice(instruction: Text, number: Int)
   | repeated_garden_limit(instruction: Text, garden: Text)
   | unwanted_garden(instruction: Text, garden: Text)
   | empty_garden_limit(instruction: Text, garden: Text)
@@ -125,6 +127,8 @@ pub Mistake is Shown {
       :unwanted_lot(id, number) =>
         "instruction \"{id}\" names lot {number}, which it doesn't ask for"
       :repeated_lot_price(id, number) => "instruction \"{id}\" has lot {number} twice in lot_prices"
+      :repeated_first_choice(id, number) =>
+        "instruction \"{id}\" has lot {number} twice in first_choices"
       :repeated_garden_limit(id, garden) =>
         "instruction \"{id}\" has garden {spelling.quoted(garden)} twice in garden_limits"
       :unwanted_garden(id, garden) =>
@@ -301,11 +305,12 @@ fn check_preferred_lots(lots: [Lot], instructions: [Instruction]) fails Mistake 
 
   catalog = Map.of(lots, lot => (lot.number, lot))
   for instruction in instructions {
-    id = instruction.id
+    Instruction { id, first_choices, .. } = instruction
     priced = instruction.lot_prices.map(entry => entry.lot)
     if find_repeat(priced) is some(number) { fail :repeated_lot_price(id, number) }
+    if find_repeat(first_choices) is some(number) { fail :repeated_first_choice(id, number) }
 
-    for number in priced {
+    for number in priced + first_choices {
       lot = catalog.get(number) else fail :unknown_lot(id, number)
       if not instruction.asks_for(lot) { fail :unwanted_lot(id, number) }
     }

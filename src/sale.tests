@@ -233,3 +233,16 @@ test "a garden's entry needs a limit" {
   vague = Instruction { ..order("A", 3.00), garden_limits: [GardenLimit { garden: "Kangaita" }] }
   expect refusal(papers([lot(1)], [vague])) == :empty_garden_limit("A", "Kangaita")
 }
+
+test "a first choice is named once, and has to be a lot that the instruction asks for" {
+  lots = [lot(1), milima(2), Lot { ..lot(3), grade: "BP1" }, lot(5)]
+  (first_choices, mistake): (List<Count>, Mistake) = each(
+    ([2], :unwanted_lot("A", 2)),
+    ([3], :unwanted_lot("A", 3)),
+    ([4], :unknown_lot("A", 4)),
+    ([1, 5], :unwanted_lot("A", 5)),
+    ([1, 1], :repeated_first_choice("A", 1)),
+  )
+  choosy = Instruction { ..order("A", 3.00), lots: [1], first_choices }
+  expect refusal(papers(lots, [choosy])) == mistake
+}

@@ -99,7 +99,9 @@ spec fn Instruction.names_only_suitable(self, catalog: [Lot]) -> Bool {
 
 spec fn Instruction.has_sound_lot_lists(self, catalog: [Lot]) -> Bool {
   priced = @lot_prices.map(entry => entry.lot)
-  are_distinct(priced) and @describes_all(catalog, priced)
+  are_distinct(priced)
+    and are_distinct(@first_choices)
+    and @describes_all(catalog, priced + @first_choices)
 }
 
 spec fn Instruction.describes_all(self, catalog: [Lot], numbers: [Count]) -> Bool {

@@ -1,0 +1,89 @@
+// Sets aside an instruction's sacks, lots and money for the first choices that are still to come.
+import ./balances { Balance, Cap, rest_of }
+import ./sale { Count, Instruction, Lot, Money, Price, Usd }
+
+// A first choice, with the instruction's price limit for it.
+pub data Choice { lot: Lot, max_price: Price }
+
+pub type Account {
+  pub readonly balance: Balance,
+  pub readonly choices: List<Choice>,  // Those still to come, in the catalog's order.
+
+  // The part of the balance that isn't set aside. It's kept because every lot asks for it, and few
+  // change it.
+  pub readonly spare: Balance,
+}
+  claim @spare == not_set_aside(@balance, @choices)
+
+pub fn Account.new(instruction: Instruction, catalog: [Lot]) -> Account {
+  claim result.balance == Balance.new(instruction)
+  claim result.choices == choices_among(instruction, catalog)
+
+  balance = Balance.new(instruction)
+  choices = catalog
+    .filter(lot => instruction.first_choices.has(lot.number))
+    .map(lot => Choice { lot, max_price: instruction.price_limit(lot) })
+  Account { balance, choices, spare: set_aside(balance, choices) }
+}
+
+// Nothing is kept for a first choice from the moment that it's offered.
+pub fn Account.release_next_choice(edit self) {
+  proved require @choices.size > 0
+  claim @balance == old @balance and @choices == (old @choices)[1..]
+
+  _ = @choices.remove(0)
+  @spare = set_aside(@balance, @choices)
+}
+
+pub fn Account.spend(edit self, garden: Str, sacks: Count, cost: Money) {
+  proved require @balance.has_room(garden, sacks) and cost <= @balance.budget
+  claim @balance.is_left_of(old @balance, garden, sacks, cost.units, 1) and @choices == old @choices
+
+  @balance.spend(garden, sacks, cost)
+  @spare = set_aside(@balance, @choices)
+}
+
+// Returns what would be left after buying as much of each choice as it could, in turn.
+fn set_aside(balance: Balance, choices: [Choice]) -> Balance {
+  claim result == not_set_aside(balance, choices)
+
+  var spare = balance
+  for done, choice in choices {
+    invariant spare == not_set_aside(balance, choices[..done])
+
+    sacks = min(choice.lot.sacks, spare.room_for(choice.lot.garden))
+    if sacks > 0 {
+      spare.spend(choice.lot.garden, sacks, choice.cost_within(sacks, spare.budget))
+    }
+  }
+
+  spare
+}
+
+// The budget is divided first, since the whole cost may be too large to hold.
+fn Choice.cost_within(self, sacks: Count, budget: Money) -> Money {
+  claim result.units == min(sacks * @lot.kg_per_sack * @max_price.units, budget.units)
+
+  if @max_price.units > budget.units / @lot.kg_per_sack / sacks { return budget }
+  @max_price * @lot.kg_per_sack * sacks
+}
+
+// First choices have no rank, so they're in the order of the lots.
+pub spec fn choices_among(instruction: Instruction, lots: [Lot]) -> [Choice] {
+  lots
+    .filter(lot => instruction.first_choices.has(lot.number))
+    .map(lot => Choice { lot, max_price: instruction.valuation(lot) })
+}
+
+// Each choice sets aside from what the earlier ones left, and takes nothing if it can't have a
+// sack.
+pub spec fn not_set_aside(balance: Balance, choices: [Choice]) -> Balance {
+  Choice { lot, max_price } = choices.last() else return balance
+  left = not_set_aside(balance, choices[..choices.size - 1])
+  sacks = min(lot.sacks, left.room_for(lot.garden))
+  if sacks == 0 {
+    left
+  } else {
+    left.less(lot.garden, sacks, sacks * lot.kg_per_sack * max_price.units)
+  }
+}

@@ -78,6 +78,8 @@ pub spec fn choices_among(instruction: Instruction, lots: [Lot]) -> [Choice] {
 // Each choice sets aside from what the earlier ones left, and takes nothing if it can't have a
 // sack.
 pub spec fn not_set_aside(balance: Balance, choices: [Choice]) -> Balance {
+  claim result.budget <= balance.budget
+
   Choice { lot, max_price } = choices.last() else return balance
   left = not_set_aside(balance, choices[..choices.size - 1])
   sacks = min(lot.sacks, left.room_for(lot.garden))

@@ -4,7 +4,7 @@ part auction_terms
 import ./accounts { Account, choices_among, not_set_aside }
 import ./balances { Balance, Cap, is_reduced, rest_of }
 import ./bidding { Bidder, Share, Verdict, sacks_won }
-import ./sale { Amount, Count, Lot, Money, Sale, Usd }
+import ./sale { Amount, Count, Instruction, Lot, Money, Sale, Usd }
 
 pub data Outcome {
   verdicts: List<Verdict>,  // One for each lot, in the catalog's order.
@@ -35,26 +35,56 @@ fn Ledger.release(edit self, sale: Sale, position: Size) {
   }
 }
 
-fn Ledger.bidder(self, sale: Sale, at: Size, lot: Lot) -> Bidder {
+// What each buyer may still spend without the money that their instructions have set aside.
+fn Ledger.spare_allowances(self, sale: Sale) -> List<Money?> {
+  proved require @is_for(sale)
+  claim result.size == @allowances.size and every buyer, left in @allowances {
+    result[buyer]?.units == rest_of(left?.units, @cents_set_aside(sale, buyer, @accounts.size))
+  }
+
+  var spare = @allowances
+  for at, account in @accounts {
+    invariant spare.size == @allowances.size and every buyer, left in @allowances {
+      spare[buyer]?.units == rest_of(left?.units, @cents_set_aside(sale, buyer, at))
+    }
+
+    if account.choices.is_empty() { continue }
+    if edit spare[sale.buyer_of[at]] is some(left) {
+      left -= min(left, account.balance.budget - account.spare.budget)
+    }
+  }
+
+  spare
+}
+
+fn Ledger.bidder(self, sale: Sale, spare_allowances: [Money?], at: Size, lot: Lot) -> Bidder {
   proved require @is_for(sale) and at < sale.instructions.size
+  proved require spare_allowances.size == sale.buyers.size
 
   instruction = sale.instructions[at]
-  account = @accounts[at]
-  balance = if instruction.first_choices.has(lot.number) { account.balance } else { account.spare }
   buyer = sale.buyer_of[at]
-  sacks = balance.room_for(lot.garden)
-  if sacks == 0 or not instruction.asks_for(lot) { return Bidder.absent(buyer) }
+  if not instruction.asks_for(lot) { return Bidder.absent(buyer) }
 
-  Bidder {
-    buyer,
-    max_price: instruction.price_limit(lot),
-    sacks,
-    money: if @allowances[buyer] is some(left) {
-      min(left, balance.budget)
-    } else {
-      balance.budget
-    },
+  // On its own first choice, an instruction bids as if nobody had set anything aside.
+  if instruction.first_choices.has(lot.number) {
+    bidder_with(instruction, buyer, lot, @accounts[at].balance, @allowances[buyer])
+  } else {
+    bidder_with(instruction, buyer, lot, @accounts[at].spare, spare_allowances[buyer])
   }
+}
+
+fn bidder_with(
+  instruction: Instruction,
+  buyer: Size,
+  lot: Lot,
+  balance: Balance,
+  allowance: Money?,
+) -> Bidder {
+  sacks = balance.room_for(lot.garden)
+  if sacks == 0 { return Bidder.absent(buyer) }
+
+  money = if allowance is some(left) { min(left, balance.budget) } else { balance.budget }
+  Bidder { buyer, max_price: instruction.price_limit(lot), sacks, money }
 }
 
 fn Ledger.charge(edit self, sale: Sale, garden: Str, shares: [Share]) {
@@ -143,7 +173,8 @@ pub fn run(sale: Sale) -> Outcome {
     }
 
     ledger.release(sale, done)
-    bidders = List.filled_by(sale.instructions.size, at => ledger.bidder(sale, at, lot))
+    spare = ledger.spare_allowances(sale)
+    bidders = List.filled_by(sale.instructions.size, at => ledger.bidder(sale, spare, at, lot))
     prove bidders == bidders_after(sale, verdicts, lot)
     verdict = bidding.sell(lot, bidders, sale.splits)
     prove follows_the_bids(sale, verdicts, lot, verdict)

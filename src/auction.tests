@@ -280,3 +280,31 @@ test "a choice whose cost is too large to hold sets aside the whole budget" {
   expect story(papers([lot(1), huge, lot(3)], [waiting("A", [2], most, Usd.units(most))]))
     == "no bid, no bid, 2.00 A:40"
 }
+
+test "money that one instruction sets aside comes off the spending limit for the buyer's others" {
+  (first_choices, budget, expected): (List<Count>, Money, Str) = each(
+    ([], 20_000, "2.51 B:40, 2.00 A2:40"),
+    ([], 5000, "2.81 A1:40, 2.00 A2:40"),
+    ([1], 20_000, "2.81 A1:40, 2.00 A2:40"),
+  )
+  orders = [
+    Instruction { ..waiting("A1", first_choices), grade: "BP1" },
+    waiting("A2", [2], 40, budget),
+    Instruction { ..order("B", 2.80, 40, 20_000), grade: "BP1" },
+  ]
+  var written = papers([Lot { ..lot(1), grade: "BP1" }, lot(2)], orders)
+  written.buyers[0].spending_limit = 11_000
+  expect story(written) == expected
+}
+
+test "a buyer may set aside more than their spending limit, however much that adds up to" {
+  fortune = Usd.units(Int.max_value())
+  orders = ["A1", "A2", "A3"].map(id => Instruction {
+    ..waiting(id, [2], 40, fortune),
+    max_price: fortune,
+  })
+
+  var written = papers([lot(1), lot(2)], orders + [order("A4", 3.00)])
+  written.buyers[0].spending_limit = 4000
+  expect story(written) == "no bid, 2.00 A1:40"
+}

@@ -42,6 +42,18 @@ spec fn Ledger.awaits(self, sale: Sale, lots: [Lot]) -> Bool {
   }
 }
 
+// The money that a buyer has set aside in the first `count` accounts.
+spec fn Ledger.cents_set_aside(self, sale: Sale, buyer: Int, count: Int) -> Int {
+  require @is_for(sale) and 0 <= count <= @accounts.size
+  claim result >= 0
+
+  range_list(0, count).sum(at => if sale.buyer_of[at] == buyer {
+    @accounts[at].balance.budget.units - @accounts[at].spare.budget.units
+  } else {
+    0
+  })
+}
+
 spec fn Ledger.covers(self, sale: Sale, garden: Str, share: Share) -> Bool {
   balance = @accounts.get(share.instruction)?.balance else return false
   buyer = sale.buyer_of.get(share.instruction) else return false
@@ -110,6 +122,15 @@ spec fn spare_after(sale: Sale, earlier: [Verdict], at: Int) -> Balance {
   not_set_aside(balance_after(sale, earlier, at), choices_among(sale.instructions[at], later))
 }
 
+// The money that all of a buyer's instructions have set aside before the next lot.
+spec fn cents_set_aside_after(sale: Sale, earlier: [Verdict], buyer: Int) -> Int {
+  range_list(0, sale.instructions.size).sum(at => if sale.buyer_of[at] == buyer {
+    balance_after(sale, earlier, at).budget.units - spare_after(sale, earlier, at).budget.units
+  } else {
+    0
+  })
+}
+
 // What an instruction can put toward a lot.
 spec fn bidder_after(sale: Sale, earlier: [Verdict], lot: Lot, at: Int) -> Bidder {
   require 0 <= at < sale.instructions.size
@@ -128,7 +149,9 @@ spec fn bidder_after(sale: Sale, earlier: [Verdict], lot: Lot, at: Int) -> Bidde
 
   var cents = balance.budget.units
   if sale.buyers[buyer].spending_limit is some(limit) {
-    cents = min(cents, limit.units - earlier.sum(each => cents_billed(sale, each.shares(), buyer)))
+    billed = earlier.sum(each => cents_billed(sale, each.shares(), buyer))
+    kept = if is_first_choice { 0 } else { cents_set_aside_after(sale, earlier, buyer) }
+    cents = min(cents, limit.units - billed - kept)
   }
 
   Bidder { buyer, max_price: instruction.valuation(lot), sacks, money: Usd.units(max(cents, 0)) }

@@ -82,8 +82,8 @@ fn Auctioneer.would_take(self, order: Instruction, lot: Lot, sacks: Int, cents: 
   for other in @papers.instructions {
     if other.buyer != order.buyer { continue }
     var slips = @slips(other)
-    firms.extend(slips)
     if not order.first_choices.has(lot.number) { slips += @set_aside(other, lot) }
+    firms.extend(slips)
     if other.id == order.id { own = slips }
   }
 

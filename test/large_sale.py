@@ -1,10 +1,10 @@
 #!/usr/bin/env python3
-"""Runs a sale of 10,000 lots through the built program, and audits what it prints."""
+"""Runs two sales of 10,000 lots through the built program, and audits what it prints."""
 import json
 import os
 import random
 import subprocess
-from collections import Counter
+from collections import Counter, defaultdict
 
 rng = random.Random(1)
 grades = ["BP1", "PF1", "PD", "D1"]
@@ -26,36 +26,66 @@ for n in range(10_000):
         max_price=rng.randint(180, 400) / 100, budget=sacks * rng.randint(120, 260))
 splits = [[f"order {n + step}" for step in (0, 4, 8)] for n in range(0, 9_000, 9)]
 
-sale = json.dumps(dict(lots=lots, buyers=buyers, instructions=list(orders.values()), splits=splits))
-results = json.loads(subprocess.check_output([os.environ["PROGRAM"], "--json", "-"], input=sale.encode()))
-
 
 def cents(dollars):
     return round(dollars * 100)
 
 
-bought, spent, buyer_spent = Counter(), Counter(), Counter()
-for sold in results["sold"]:
-    lot, price, purchases = lots[sold["lot"]["number"] - 1], sold["price"], sold["purchases"]
-    assert sum(purchase["sacks"] for purchase in purchases) == lot["sacks"]
-    for purchase in purchases:
-        order, sacks, cost = orders[purchase["instruction"]], purchase["sacks"], cents(purchase["cost"])
-        assert purchase["buyer"] == order["buyer"] and lot["grade"] == order["grade"]
-        assert lot["reserve"] <= price <= order["max_price"]
-        assert len(purchases) == 1 or sacks % 20 == 0
-        assert cost == sacks * lot["kg_per_sack"] * cents(price)
-        bought[order["id"]] += sacks
-        spent[order["id"]] += cost
-        buyer_spent[order["buyer"]] += cost
+def price_limit(order, lot):
+    for_lot = [each for each in order.get("lot_prices", []) if each["lot"] == lot["number"]]
+    for_garden = [each for each in order.get("garden_limits", []) if each["garden"] == lot["garden"]]
+    return (for_lot + for_garden + [order])[0]["max_price"]
 
-for name, order in orders.items():
-    assert bought[name] <= order["sacks"] and spent[name] <= cents(order["budget"])
-for buyer in buyers:
-    assert buyer_spent[buyer["name"]] <= cents(buyer["spending_limit"])
 
-numbers = sorted(each["lot"]["number"] for each in results["sold"] + results["unsold"])
-assert numbers == [lot["number"] for lot in lots]
-short = [name for name, order in orders.items() if bought[name] < order["sacks"]]
-assert [each["instruction"] for each in results["unfilled"]] == short
-assert len(results["sold"]) > 5_000
-assert sum(len(sold["purchases"]) > 1 for sold in results["sold"]) > 100
+def tasted(order):
+    """The same order, with a few entries in each of its lists of prices, caps and first choices."""
+    liked = order["gardens"] or rng.sample(gardens, 3)
+    numbers = [number for garden in liked for number in numbers_of[garden, order["grade"]]]
+    return dict(
+        order, first_choices=rng.sample(numbers, 3),
+        lot_prices=[dict(lot=number, max_price=rng.randint(180, 400) / 100) for number in rng.sample(numbers, 3)],
+        garden_limits=[dict(garden=garden, max_price=rng.randint(180, 400) / 100, max_sacks=rng.choice([40, 80, 200]))
+                       for garden in liked])
+
+
+def audit(orders, splits):
+    sale = json.dumps(dict(lots=lots, buyers=buyers, instructions=list(orders.values()), splits=splits))
+    results = json.loads(subprocess.check_output([os.environ["PROGRAM"], "--json", "-"], input=sale.encode()))
+
+    bought, spent, buyer_spent, from_garden = Counter(), Counter(), Counter(), Counter()
+    for sold in results["sold"]:
+        lot, price, purchases = lots[sold["lot"]["number"] - 1], sold["price"], sold["purchases"]
+        assert sum(purchase["sacks"] for purchase in purchases) == lot["sacks"]
+        for purchase in purchases:
+            order, sacks, cost = orders[purchase["instruction"]], purchase["sacks"], cents(purchase["cost"])
+            assert purchase["buyer"] == order["buyer"] and lot["grade"] == order["grade"]
+            assert lot["reserve"] <= price <= price_limit(order, lot)
+            assert len(purchases) == 1 or sacks % 20 == 0
+            assert cost == sacks * lot["kg_per_sack"] * cents(price)
+            bought[order["id"]] += sacks
+            from_garden[order["id"], lot["garden"]] += sacks
+            spent[order["id"]] += cost
+            buyer_spent[order["buyer"]] += cost
+
+    for name, order in orders.items():
+        assert bought[name] <= order["sacks"] and spent[name] <= cents(order["budget"])
+        for entry in order.get("garden_limits", []):
+            assert from_garden[name, entry["garden"]] <= entry["max_sacks"]
+    for buyer in buyers:
+        assert buyer_spent[buyer["name"]] <= cents(buyer["spending_limit"])
+
+    numbers = sorted(each["lot"]["number"] for each in results["sold"] + results["unsold"])
+    assert numbers == [lot["number"] for lot in lots]
+    short = [name for name, order in orders.items() if bought[name] < order["sacks"]]
+    assert [each["instruction"] for each in results["unfilled"]] == short
+    assert len(results["sold"]) > 5_000
+    assert sum(len(sold["purchases"]) > 1 for sold in results["sold"]) > 100
+
+
+audit(orders, splits)
+
+numbers_of = defaultdict(list)
+for lot in lots:
+    numbers_of[lot["garden"], lot["grade"]].append(lot["number"])
+audit({name: tasted(orders[name]) for name in list(orders)[:5_000]},
+      [[f"order {n + step}" for step in (0, 4, 8)] for n in range(0, 4_990, 5)])

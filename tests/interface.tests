@@ -1,7 +1,7 @@
 // This file imports the library by name, so it sees only what a user does. It names each type that
 // goes into a sale or comes out of one.
 import json
-import teabids { Buyer, Instruction, Lot, Mistake, Papers, Sale, Split }
+import teabids { Buyer, GardenLimit, Instruction, Lot, LotPrice, Mistake, Papers, Sale, Split }
 import teabids { Count, Gardens, LotNumbers, Money, Name, Price, Usd }
 import teabids { Purchase, Results, Sold, Unfilled, Unsold, Warning }
 
@@ -55,4 +55,23 @@ test "a user can get the warnings as values, and as text" {
   warnings = teabids.warnings_of(Sale.new(written))
   expect warnings == [Warning.unknown_garden("B", "Kangiata")]
   expect "{warnings[0]}" == `instruction "B" asks for garden "Kangiata", which no lot has`
+}
+
+test "a user can value each tea and name first choices, in Stet or in JSON" {
+  patient = Instruction {
+    ..order("A", 80, 20_000),
+    garden_limits: [GardenLimit { garden: "Milima", max_price: 2.60, max_sacks: 40 }],
+    lot_prices: [LotPrice { lot: 2, max_price: 3.40 }],
+    first_choices: [2],
+  }
+
+  written = Papers {
+    lots: [lot(1, 2.00), lot(2, 3.40)],
+    buyers: [Buyer { name: "A" }],
+    instructions: [patient],
+  }
+
+  results = Results.of(Sale.new(written))
+  expect results.sold.map(each => each.lot.number) == [2]
+  expect Results.of(Sale.from_json(json.encode(written))) == results
 }

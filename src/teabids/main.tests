@@ -129,6 +129,111 @@ test "a warning is one whole line, whatever is in the names" with scenarios {
   })
 }
 
+// A sale in which A has one instruction, with these fields added. Its lots are the first `count` of
+// Kangaita PF1, Milima PF1 and Kangaita BP1.
+fn tasted(fields: Str, count: Size = 3) -> Text {
+  teas = [
+    `{"number": 1, "garden": "Kangaita", "grade": "PF1", `,
+    `{"number": 2, "garden": "Milima", "grade": "PF1", `,
+    `{"number": 3, "garden": "Kangaita", "grade": "BP1", `,
+  ]
+  lots = teas[..count].map(tea => tea + `"sacks": 40, "kg_per_sack": 50, "reserve": 2.00}`)
+  `{"lots": [`
+    + lots.join(", ")
+    + `], "buyers": [{"name": "A"}], "instructions": [{"id": "A", `
+    + `"buyer": "A", "grade": "PF1", "sacks": 40, "max_price": 3.00, "budget": 20000,`
+    + "\n"
+    + fields
+    + `}]}`
+}
+
+test "a mistake in the prices, caps or first choices identifies its instruction" with scenarios {
+  (fields, message) = each(
+    (`"first_choices": [2]`, `names lot 2, which it doesn't ask for`),
+    (`"first_choices": [3]`, `names lot 3, which it doesn't ask for`),
+    (`"first_choices": [4]`, `names lot 4, which isn't in the catalog`),
+    (`"first_choices": [1, 1]`, `has lot 1 twice in first_choices`),
+    (`"lot_prices": [{"lot": 2, "max_price": 3}]`, `names lot 2, which it doesn't ask for`),
+    (
+      `"lot_prices": [{"lot": 1, "max_price": 3}, {"lot": 1, "max_price": 4}]`,
+      `has lot 1 twice in lot_prices`,
+    ),
+    (
+      `"garden_limits": [{"garden": "Milima", "max_price": 3}]`,
+      `limits garden "Milima", which it doesn't ask for`,
+    ),
+    (
+      `"garden_limits": [{"garden": "Kangaita", "max_price": 3}, `
+        + `{"garden": "Kangaita", "max_sacks": 40}]`,
+      `has garden "Kangaita" twice in garden_limits`,
+    ),
+    (
+      `"garden_limits": [{"garden": "Kangaita"}]`,
+      `has no max_price or max_sacks for garden "Kangaita"`,
+    ),
+    (
+      `"garden_limits": [{"garden": "kangaita", "max_price": 3}]`,
+      `spells garden "Kangaita" as "kangaita"`,
+    ),
+  )
+  with_tool(() => {
+    expect run_command("-", input: tasted(`"gardens": ["Kangaita"], ` + fields))
+      == CommandResult { exit_code: 1, stderr: "teabids: instruction \"A\" {message}\n" }
+  })
+}
+
+test "a bad value or an unknown field in those lists is given by its place" with scenarios {
+  (fields, message) = each(
+    (`"first_choices": [0]`, `first_choices[0]": must be at least 1`),
+    (
+      `"lot_prices": [{"lot": 1, "max_price": 0}]`,
+      `lot_prices[0].max_price": must be at least 0.01`,
+    ),
+    (
+      `"lot_prices": [{"lot": 1, "max_price": 3, "max_sacks": 20}]`,
+      `lot_prices[0]": line 2: the name at column 68 isn't allowed here. Did you mean max_price?`,
+    ),
+    (
+      `"garden_limits": [{"garden": "Kangaita", "max_sacks": 0}]`,
+      `garden_limits[0].max_sacks": must be at least 1`,
+    ),
+    (
+      `"garden_limits": [{"garden": "Kangaita", "max_price": 2.505}]`,
+      `garden_limits[0].max_price": must have at most 2 digits after the point`,
+    ),
+    (
+      `"garden_limits": [{"garden": "Kangaita", "max_sack": 20}]`,
+      `garden_limits[0]": line 2: max_sack isn't allowed here. Did you mean max_sacks?`,
+    ),
+  )
+  with_tool(() => {
+    expect run_command("-", input: tasted(`"gardens": ["Kangaita"], ` + fields))
+      == CommandResult { exit_code: 1, stderr: "teabids: \"instructions[0].{message}\n" }
+  })
+}
+
+test "an empty list is the same as none" with scenarios {
+  plain = `"gardens": ["Kangaita"]`
+  results = Results.of(Sale.from_json(tasted(plain)))
+  expect results.sold is [sold] and sold.lot.number == 1 and sold.price == 2.00
+  input = tasted(plain + `, "garden_limits": [], "lot_prices": [], "first_choices": []`)
+  with_tool(() => {
+    expect run_command("-", input: input) == CommandResult { stdout: teabids.tables(results) }
+  })
+}
+
+test "a price for a mistyped garden is warned of once, and limits nothing" with scenarios {
+  gardens = each("", `"gardens": ["Kangaita", "Kangiata"], `)
+  input = tasted(gardens + `"garden_limits": [{"garden": "Kangiata", "max_price": 1.50}]`, count: 1)
+  results = Results.of(Sale.from_json(input))
+  expect results.sold is [sold] and sold.price == 2.00
+  stderr = "teabids: warning: instruction \"A\" asks for garden \"Kangiata\", which no lot has\n"
+  with_tool(() => {
+    expect run_command("-", input: input)
+      == CommandResult { stdout: teabids.tables(results), stderr }
+  })
+}
+
 test "a missing file exits with 2" with scenarios {
   with_tool(() => {
     expect run_command("x")

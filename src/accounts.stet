@@ -79,6 +79,9 @@ pub spec fn choices_among(instruction: Instruction, lots: [Lot]) -> [Choice] {
 // sack.
 pub spec fn not_set_aside(balance: Balance, choices: [Choice]) -> Balance {
   claim result.budget <= balance.budget
+  claim every garden: Text, sacks: Int {
+    if sacks >= 1 and result.has_room(garden, sacks) { balance.has_room(garden, sacks) }
+  }
 
   Choice { lot, max_price } = choices.last() else return balance
   left = not_set_aside(balance, choices[..choices.size - 1])

@@ -57,6 +57,31 @@ fn Ledger.spare_allowances(self, sale: Sale) -> List<Money?> {
   spare
 }
 
+fn Ledger.bidders(self, sale: Sale, lot: Lot, earlier: ProofOnly<List<Verdict>>) -> List<Bidder> {
+  proved require earlier.size < sale.lots.size and @awaits(sale, sale.lots[earlier.size + 1..])
+  proved require are_left_after(sale, earlier, @balances())
+    and are_allowed_after(sale, earlier, @allowances)
+  claim result == bidders_after(sale, earlier, lot)
+  claim every at, bidder in result { @backs(sale, lot, at, bidder) }
+
+  spare = @spare_allowances(sale)
+  prove every at, account in @accounts {
+    account.balance.caps == balance_after(sale, earlier, at).caps
+  }
+
+  prove every at, account in @accounts { account.balance == balance_after(sale, earlier, at) }
+  prove every at, account in @accounts { account.spare == spare_after(sale, earlier, at) }
+  prove every buyer in 0..sale.buyers.size {
+    @cents_set_aside(sale, buyer, @accounts.size) == cents_set_aside_after(sale, earlier, buyer)
+  }
+
+  prove every at in 0..@accounts.size {
+    @bidder(sale, spare, at, lot) == bidder_after(sale, earlier, lot, at)
+  }
+
+  List.filled_by(sale.instructions.size, at => @bidder(sale, spare, at, lot))
+}
+
 fn Ledger.bidder(self, sale: Sale, spare_allowances: [Money?], at: Size, lot: Lot) -> Bidder {
   proved require @is_for(sale) and at < sale.instructions.size
   proved require spare_allowances.size == sale.buyers.size
@@ -164,18 +189,10 @@ pub fn run(sale: Sale) -> Outcome {
 
     invariant ledger.awaits(sale, sale.lots[done..])
     invariant are_left_after(sale, verdicts, ledger.balances())
-    invariant every at, buyer in sale.buyers {
-      is_reduced(
-        buyer.spending_limit?.units,
-        ledger.allowances[at]?.units,
-        verdicts.sum(each => cents_billed(sale, each.shares(), at)),
-      )
-    }
+    invariant are_allowed_after(sale, verdicts, ledger.allowances)
 
     ledger.release(sale, done)
-    spare = ledger.spare_allowances(sale)
-    bidders = List.filled_by(sale.instructions.size, at => ledger.bidder(sale, spare, at, lot))
-    prove bidders == bidders_after(sale, verdicts, lot)
+    bidders = ledger.bidders(sale, lot, proof_only(verdicts))
     verdict = bidding.sell(lot, bidders, sale.splits)
     prove follows_the_bids(sale, verdicts, lot, verdict)
     ledger.charge(sale, lot.garden, verdict.shares())

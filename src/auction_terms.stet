@@ -54,6 +54,19 @@ spec fn Ledger.cents_set_aside(self, sale: Sale, buyer: Int, count: Int) -> Int 
   })
 }
 
+// The bidder offers nothing that its instruction doesn't ask for, or that the ledger lacks.
+spec fn Ledger.backs(self, sale: Sale, lot: Lot, at: Int, bidder: Bidder) -> Bool {
+  if not (@is_for(sale) and 0 <= at < @accounts.size) { return false }
+  if bidder.buyer != sale.buyer_of[at] { return false }
+  if bidder.sacks == 0 { return true }
+
+  sale.instructions[at].describes(lot)
+    and bidder.max_price == sale.instructions[at].valuation(lot)
+    and @accounts[at].balance.has_room(lot.garden, bidder.sacks)
+    and bidder.money <= @accounts[at].balance.budget
+    and if @allowances[bidder.buyer] is some(left) { bidder.money <= left }
+}
+
 spec fn Ledger.covers(self, sale: Sale, garden: Str, share: Share) -> Bool {
   balance = @accounts.get(share.instruction)?.balance else return false
   buyer = sale.buyer_of.get(share.instruction) else return false
@@ -93,6 +106,14 @@ spec fn are_left_after(sale: Sale, verdicts: [Verdict], balances: [Balance]) -> 
         cap.garden == entry.garden
           and is_reduced(entry.max_sacks, cap.sacks, sacks_from(sale, verdicts, at, entry.garden))
       }
+  }
+}
+
+// Each allowance is the buyer's spending limit, less what the verdicts billed them.
+spec fn are_allowed_after(sale: Sale, verdicts: [Verdict], allowances: [Money?]) -> Bool {
+  allowances.size == sale.buyers.size and every at, buyer in sale.buyers {
+    cents = verdicts.sum(each => cents_billed(sale, each.shares(), at))
+    is_reduced(buyer.spending_limit?.units, allowances[at]?.units, cents)
   }
 }
 
@@ -158,6 +179,10 @@ spec fn bidder_after(sale: Sale, earlier: [Verdict], lot: Lot, at: Int) -> Bidde
 }
 
 spec fn bidders_after(sale: Sale, earlier: [Verdict], lot: Lot) -> [Bidder] {
+  opaque
+
+  claim result.size == sale.instructions.size
+
   range_list(0, sale.instructions.size).map(at => bidder_after(sale, earlier, lot, at))
 }
 

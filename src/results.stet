@@ -60,6 +60,8 @@ pub fn Results.of(sale: Sale) -> Results {
 
     match outcome.verdicts[at] {
       :sold(price, shares) => {
+        prove auction.is_as_instructed(sale, lot, outcome.verdicts[at])
+        prove every share in shares { share.instruction < sale.instructions.size }
         purchases = shares.map(share => purchase(sale, share))
         proof names_give_same_totals(sale, shares, purchases)
         proof entry_keeps_to_papers(sale, outcome.verdicts[at], Sold { lot, price, purchases })

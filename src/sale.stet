@@ -310,7 +310,10 @@ fn check_preferred_lots(lots: [Lot], instructions: [Instruction]) fails Mistake 
     if find_repeat(priced) is some(number) { fail :repeated_lot_price(id, number) }
     if find_repeat(first_choices) is some(number) { fail :repeated_first_choice(id, number) }
 
-    for number in priced + first_choices {
+    numbers = priced + first_choices
+    for at, number in numbers {
+      invariant instruction.describes_all(lots, numbers[..at])
+
       lot = catalog.get(number) else fail :unknown_lot(id, number)
       if not instruction.asks_for(lot) { fail :unwanted_lot(id, number) }
     }

@@ -92,3 +92,32 @@ pub spec fn not_set_aside(balance: Balance, choices: [Choice]) -> Balance {
     left.less(lot.garden, sacks, sacks * lot.kg_per_sack * max_price.units)
   }
 }
+
+// Whether the balance could buy the whole of this choice, at its price limit.
+pub spec fn Choice.is_in_reach(self, balance: Balance) -> Bool {
+  balance.has_room(@lot.garden, @lot.sacks)
+    and @lot.sacks * @lot.kg_per_sack * @max_price.units <= balance.budget.units
+}
+
+// Whatever is bought with the spare part of a balance, the next choice stays in reach.
+pub proof fn spare_keeps_next_choice(
+  balance: Balance,
+  choices: [Choice],
+  garden: Str,
+  sacks: Int,
+  cents: Int,
+) {
+  require sacks >= 1 and cents >= 0
+
+  spec spare = not_set_aside(balance, choices)
+  claim if choices.size > 0
+      and choices[0].is_in_reach(balance)
+      and spare.has_room(garden, sacks)
+      and cents <= spare.budget.units {
+    choices[0].is_in_reach(balance.less(garden, sacks, cents))
+  }
+
+  if choices.size > 1 {
+    spare_keeps_next_choice(balance, choices[..choices.size - 1], garden, sacks, cents)
+  }
+}

@@ -1,7 +1,7 @@
 // Takes the catalog in order, and carries what each buyer has left from one lot to the next.
 part auction_terms
 
-import ./accounts { Account, choices_among, not_set_aside }
+import ./accounts { Account, choices_among, not_set_aside, spare_keeps_next_choice }
 import ./balances { Balance, Cap, is_reduced, rest_of }
 import ./bidding { Bidder, Share, Verdict, sacks_won }
 import ./sale { Amount, Count, Instruction, Lot, Money, Sale, Usd }
@@ -156,6 +156,10 @@ pub fn run(sale: Sale) -> Outcome {
     follows_the_bids(sale, result.verdicts[..at], sale.lots[at], verdict)
   }
 
+  claim every at, verdict in result.verdicts {
+    honors_first_choices(sale, result.verdicts[..at], sale.lots[at], verdict)
+  }
+
   // Nobody exceeds a limit, going by the results and not by the ledger.
   claim every at, instruction in sale.instructions {
     result.verdicts.sum(each => sacks_won(each.shares(), at)) <= instruction.sacks
@@ -187,6 +191,10 @@ pub fn run(sale: Sale) -> Outcome {
       follows_the_bids(sale, verdicts[..at], sale.lots[at], each)
     }
 
+    invariant every at, each in verdicts {
+      honors_first_choices(sale, verdicts[..at], sale.lots[at], each)
+    }
+
     invariant ledger.awaits(sale, sale.lots[done..])
     invariant are_left_after(sale, verdicts, ledger.balances())
     invariant are_allowed_after(sale, verdicts, ledger.allowances)
@@ -195,6 +203,7 @@ pub fn run(sale: Sale) -> Outcome {
     bidders = ledger.bidders(sale, lot, proof_only(verdicts))
     verdict = bidding.sell(lot, bidders, sale.splits)
     prove follows_the_bids(sale, verdicts, lot, verdict)
+    proof bids_honor_first_choices(sale, verdicts, lot, verdict)
     ledger.charge(sale, lot.garden, verdict.shares())
     verdicts.push(verdict)
   }

@@ -139,8 +139,12 @@ spec fn balance_after(sale: Sale, earlier: [Verdict], at: Int) -> Balance {
 spec fn spare_after(sale: Sale, earlier: [Verdict], at: Int) -> Balance {
   require 0 <= at < sale.instructions.size
 
-  later = sale.lots[min(earlier.size + 1, sale.lots.size)..]
+  later = lots_after_next(sale, earlier)
   not_set_aside(balance_after(sale, earlier, at), choices_among(sale.instructions[at], later))
+}
+
+spec fn lots_after_next(sale: Sale, earlier: [Verdict]) -> [Lot] {
+  sale.lots[min(earlier.size + 1, sale.lots.size)..]
 }
 
 // The money that all of a buyer's instructions have set aside before the next lot.
@@ -194,4 +198,60 @@ spec fn follows_the_bids(sale: Sale, earlier: [Verdict], lot: Lot, verdict: Verd
     and bidding.is_won_by_top_bid(lot, bidders, sale.splits, verdict)
     and bidding.is_priced_just_enough(lot, bidders, sale.splits, verdict)
     and bidding.is_no_cheaper_divided(lot, bidders, verdict)
+}
+
+// Unless the lot is its own first choice, a winner uses no sacks, lots or money that are set aside.
+spec fn leaves_what_is_set_aside(sale: Sale, earlier: [Verdict], lot: Lot, share: Share) -> Bool {
+  opaque
+  instruction = sale.instructions.get(share.instruction) else return false
+  if instruction.first_choices.has(lot.number) { return true }
+
+  buyer = sale.buyer_of[share.instruction]
+  spare = spare_after(sale, earlier, share.instruction)
+  billed = earlier.sum(each => cents_billed(sale, each.shares(), buyer))
+  spare.has_room(lot.garden, share.sacks)
+    and share.cost <= spare.budget
+    and if sale.buyers[buyer].spending_limit is some(limit) {
+      billed + share.cost.units + cents_set_aside_after(sale, earlier, buyer) <= limit.units
+    }
+}
+
+// The harm that setting aside is meant to stop, said without its rules. If a winner could afford
+// all of its next first choice before it won some other lot, it still can.
+spec fn keeps_next_choice(sale: Sale, earlier: [Verdict], lot: Lot, share: Share) -> Bool {
+  opaque
+  instruction = sale.instructions.get(share.instruction) else return false
+  if instruction.first_choices.has(lot.number) { return true }
+
+  next = choices_among(instruction, lots_after_next(sale, earlier)).first() else return true
+  before = balance_after(sale, earlier, share.instruction)
+  if next.is_in_reach(before) {
+    next.is_in_reach(before.less(lot.garden, share.sacks, share.cost.units))
+  }
+}
+
+spec fn honors_first_choices(sale: Sale, earlier: [Verdict], lot: Lot, verdict: Verdict) -> Bool {
+  opaque
+  every share in verdict.shares() {
+    leaves_what_is_set_aside(sale, earlier, lot, share)
+      and keeps_next_choice(sale, earlier, lot, share)
+  }
+}
+
+proof fn bids_honor_first_choices(sale: Sale, earlier: [Verdict], lot: Lot, verdict: Verdict) {
+  require every share in verdict.shares() {
+    bidders_after(sale, earlier, lot).get(share.instruction) is some(bidder)
+      and share.sacks <= bidder.sacks
+      and 0 < share.cost <= bidder.money
+  }
+
+  claim honors_first_choices(sale, earlier, lot, verdict)
+
+  unfold bidders_after(sale, earlier, lot)
+  prove every share in verdict.shares() { leaves_what_is_set_aside(sale, earlier, lot, share) }
+  prove every share in verdict.shares() { keeps_next_choice(sale, earlier, lot, share) } by {
+    choices = choices_among(sale.instructions[share.instruction], lots_after_next(sale, earlier))
+    before = balance_after(sale, earlier, share.instruction)
+    spare_keeps_next_choice(before, choices, lot.garden, share.sacks, share.cost.units)
+  }
 }

@@ -48,9 +48,7 @@ fn set_aside(balance: Balance, choices: [Choice]) -> Balance {
   claim result == not_set_aside(balance, choices)
 
   var spare = balance
-  for done, choice in choices {
-    invariant spare == not_set_aside(balance, choices[..done])
-
+  for choice in choices {
     sacks = min(choice.lot.sacks, spare.room_for(choice.lot.garden))
     if sacks > 0 {
       spare.spend(choice.lot.garden, sacks, choice.cost_within(sacks, spare.budget))

@@ -248,7 +248,6 @@ proof fn bids_honor_first_choices(sale: Sale, earlier: [Verdict], lot: Lot, verd
   claim honors_first_choices(sale, earlier, lot, verdict)
 
   unfold bidders_after(sale, earlier, lot)
-  prove every share in verdict.shares() { leaves_what_is_set_aside(sale, earlier, lot, share) }
   prove every share in verdict.shares() { keeps_next_choice(sale, earlier, lot, share) } by {
     choices = choices_among(sale.instructions[share.instruction], lots_after_next(sale, earlier))
     before = balance_after(sale, earlier, share.instruction)

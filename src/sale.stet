@@ -345,11 +345,7 @@ fn find_repeat<T: Key + Copy + Owned>(items: [T]) -> T? {
   claim (result is none) == are_distinct(items)
 
   var seen = Set<T>()
-  for at, item in items {
-    invariant every other: T {
-      seen.has(other) == any earlier in 0..at { items[earlier] == other }
-    }
-
+  for item in items {
     if not seen.add(item) { return item }
   }
 

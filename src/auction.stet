@@ -88,7 +88,11 @@ fn Ledger.bidder(self, sale: Sale, spare_allowances: [Money?], at: Size, lot: Lo
 
   instruction = sale.instructions[at]
   buyer = sale.buyer_of[at]
-  if not instruction.asks_for(lot) { return Bidder.absent(buyer) }
+
+  // The quick test comes first, since the others search lists that may be long.
+  if @accounts[at].balance.is_used_up() or not instruction.asks_for(lot) {
+    return Bidder.absent(buyer)
+  }
 
   // On its own first choice, an instruction bids as if nobody had set anything aside.
   if instruction.first_choices.has(lot.number) {

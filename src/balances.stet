@@ -24,6 +24,8 @@ pub fn Balance.new(instruction: Instruction) -> Balance {
   }
 }
 
+pub fn Balance.is_used_up(self) -> Bool { @sacks == 0 or @lots == 0 }
+
 // The most sacks that it could take of one more lot from this garden, whatever they cost.
 pub fn Balance.room_for(self, garden: Str) -> Amount {
   claim every sacks: Int {

@@ -35,7 +35,7 @@ A grade or garden that no lot has may be mistyped, so each gets a line on standa
     teabids: warning: instruction "baraka-1" asks for garden "Kangiata", which no lot has
 
 ## How a lot is sold
-Lots sell in the order listed. Each instruction that wants the whole lot bids the most a kilo that its price limit and remaining money allow. Each split bids the highest price at which its partners can take every pallet between them, each within their own limits.
+Lots sell in the order listed. Each instruction that wants the whole lot bids the most a kilo that its price limit for that lot and its free money allow. Each split bids the highest price at which its partners can take every pallet between them, each within their own limits.
 
 The highest bid wins if it meets the reserve. It pays a cent more than the next valid bid, or the reserve if that's higher, and in a tie it pays the tied price. The next valid bid is the best that remains when any one winning buyer is left out, so a partner's own bid for the whole lot can set a divided lot's price. Partners are dealt pallets in turn, in the order that the split names them. [NOTES.md](NOTES.md) has the finer points.
 
@@ -46,10 +46,21 @@ A sale is one JSON object, as in [examples/sale.json](examples/sale.json). Money
 |-|-|-|
 | `lots` | `number`, `garden`, `grade`, `sacks`, `kg_per_sack`, `reserve` | `sacks_per_pallet`, which is otherwise 20 |
 | `buyers` | `name` | `spending_limit`, over all their instructions |
-| `instructions`, in order of arrival | `id`, `buyer`, `grade`, `sacks`, `max_price`, `budget` | `gardens` and `lots`, to buy only from those, and `max_lots` |
+| `instructions`, in order of arrival | `id`, `buyer`, `grade`, `sacks`, `max_price`, `budget` | `gardens` and `lots`, to buy only from those, `max_lots`, and the three lists below |
 | `splits`, which may be left out | a list of two or more instruction ids, from different buyers and for one grade | |
 
 For "lot 101 or 102, but not both", write `"lots": [101, 102], "max_lots": 1`.
+
+## Valuing each tea, and waiting for the best
+An instruction may have any of these. None widens what it asks for, and an empty list is the same as none.
+
+    "garden_limits": [{"garden": "Milima", "max_price": 2.60, "max_sacks": 40}],
+    "lot_prices": [{"lot": 101, "max_price": 3.40}],
+    "first_choices": [101, 103]
+
+Its price limit for a lot is that lot's `max_price`, or else its garden's, or else its own. A garden has `max_price`, `max_sacks` or both, and `max_sacks` caps what the instruction gets from it over the whole sale.
+
+Before each lot, an instruction sets aside the sacks, lots and money for its first choices that are listed later, as if it bought each in turn at its price limit. It bids only with the rest, and what all of a buyer's instructions set aside also comes off the buyer's spending limit. But on one of its own first choices, it bids as if nobody had set anything aside. It waits even for a lot that it can't win, so waiting may leave it unfilled.
 
 ## Using the library
 Add it to your project with `stet add DIR tea/teabids`, where DIR is this folder. `Sale.new` or `Sale.from_json` checks the papers, and `Results.of` runs the auction. `teabids.warnings_of(sale)` returns a `Warning` for each grade or garden that an instruction names and no lot has, and prints nothing. [teabids.stet](teabids.stet) lists all that you can import.
@@ -67,10 +78,12 @@ fn main() {
 
 ## What's proved, and what's tested
 Proved of the papers (`Sale.new`):
-- They're refused exactly when they disagree: a repeated lot number, buyer or id, two spellings of a name, an unlisted buyer, a named lot that's missing or unsuitable, or a split that isn't of different buyers' instructions for one grade.
+- They're refused exactly when they disagree: a repeated lot number, buyer or id, two spellings of a name, an unlisted buyer, a named lot that's missing or unsuitable, a garden or lot twice in one of the three lists above, a garden's entry that has no limit or that `gardens` leaves out, or a split that isn't of different buyers' instructions for one grade.
 - Otherwise the sale has just the lots, buyers and instructions that were written, and each split has the instructions whose ids it names, all in the same order.
 
-Proved of each lot in a whole sale (`auction.run`), where each instruction that asks for the lot bids with all that its papers and the earlier lots leave it:
+Proved of each lot in a whole sale (`auction.run`), where each instruction that asks for the lot bids with all that its papers and the earlier lots leave it, less what's set aside unless the lot is its own first choice:
+- An instruction never uses sacks, lots or money that are set aside, except on one of its own first choices.
+- If an instruction's own limits would let it buy all of its next first choice at its price limit, they still do after it wins a lot that isn't one of its first choices.
 - The lot sells exactly when someone, alone or in a split, can take it at the reserve. Otherwise its best bid is the highest that anyone could make, or none if nobody could bid a cent.
 - The highest bid wins. In a tie, a single instruction beats a split, and otherwise the first listed wins.
 - A cent less would miss the reserve or fail to beat the next valid bid, and that bid is beaten unless there's a tie.
@@ -80,12 +93,12 @@ Proved of each lot in a whole sale (`auction.run`), where each instruction that 
 Proved of the results (`Results.of`), by the names and numbers in them:
 - Each lot is listed once, as sold or unsold, with the buyers, sacks, price or best bid that the auction gave it. Both lists are in the catalog's order.
 - No lot sells below its reserve, and nobody gets a grade, garden or lot that their instruction didn't ask for.
-- Nobody exceeds an instruction's price, sacks, lots or budget, or a buyer's spending limit.
+- Nobody exceeds an instruction's price limit for a lot, its cap on a garden, its sacks, lots or budget, or a buyer's spending limit.
 - A sold lot's sacks add up exactly, and each share costs its weight times the price. A lot is only divided in whole pallets, among instructions that one of the papers' splits names.
 - The unfilled list is exactly the instructions that got fewer sacks than they asked for, in order, with what each bought and what's left of its budget.
 - Working them out always ends, and never overflows or panics, however large the numbers. That doesn't cover running out of memory.
 
-Proved of the warnings (`warnings.find`): they're exactly the grades and gardens that each instruction names and no lot has. They come in the order of the instructions, with the grade first, and then each garden once, where it's first named.
+Proved of the warnings (`warnings.find`): they're exactly the grades and gardens that each instruction names and no lot has. They come in the order of the instructions, with the grade first, and then each garden once, where it's first named in `gardens` and then `garden_limits`.
 
 Proved of the command: once it has accepted its options, it exits with 0 only if the input that it read is a sale, and it has printed that sale's results, in the form that was asked for, and nothing else to standard output.
 
@@ -94,6 +107,6 @@ The proofs stop at text. These are only tested:
 - Which spellings count as one name, which the code and the claim both leave to `spelling.key`, and which mistake a refusal names.
 - How the tables and the JSON are laid out, the order of a split lot's rows, reading the options, and which exit code a failure gets.
 - That the command writes the warnings, and their wording.
-- Speed. A script audits a sale of 10,000 lots, 10,000 instructions and 1,000 splits, which runs in a few seconds. The time grows with the lots times the instructions, and a divided lot counts once for each of its winners.
+- Speed. A script audits a sale of 10,000 lots, 10,000 instructions and 1,000 splits, and another whose 5,000 instructions have three entries in each of the three lists. Each runs in a few seconds. The time grows with the lots times the instructions and the length of their lists, and a divided lot counts once for each of its winners.
 
 A claim could misstate a rule, so whole sales are also tested by examples, and against a slow model that shares no rule with the code or the claims. The terms that the claims use are mostly in the src/*_terms.stet files.

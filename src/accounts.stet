@@ -76,6 +76,7 @@ pub spec fn choices_among(instruction: Instruction, lots: [Lot]) -> [Choice] {
 // Each choice sets aside from what the earlier ones left, and takes nothing if it can't have a
 // sack.
 pub spec fn not_set_aside(balance: Balance, choices: [Choice]) -> Balance {
+  claim if balance.is_used_up() { result == balance }
   claim result.budget <= balance.budget
   claim every garden: Text, sacks: Int {
     if sacks >= 1 and result.has_room(garden, sacks) { balance.has_room(garden, sacks) }

@@ -28,11 +28,12 @@ pub fn Balance.is_used_up(self) -> Bool { @sacks == 0 or @lots == 0 }
 
 // The most sacks that it could take of one more lot from this garden, whatever they cost.
 pub fn Balance.room_for(self, garden: Str) -> Amount {
+  claim if @is_used_up() { result == 0 }
   claim every sacks: Int {
     if sacks >= 1 { @has_room(garden, sacks) == (sacks <= result) }
   }
 
-  if @lots == 0 { return 0 }
+  if @is_used_up() { return 0 }
 
   var room = @sacks
   for cap in @caps {

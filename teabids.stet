@@ -11,6 +11,7 @@ import ./src/warnings
 pub type Usd = sale.Usd
 pub type Money = sale.Money
 pub type Price = sale.Price
+pub type Rate = sale.Rate
 pub type Count = sale.Count
 pub type Name = sale.Name
 pub type Gardens = sale.Gardens

@@ -10,6 +10,9 @@ pub type Money = Usd where it >= 0, "can't be negative"
 // Dollars for one kilogram.
 pub type Price = Usd where it >= 0.01, "must be at least 0.01"
 
+// A percentage of what the tea costs.
+pub type Rate = Decimal(2) where 0 <= it <= 100, "must be from 0 to 100"
+
 pub type Amount = Int where it >= 0
 pub type Count = Int where it >= 1, "must be at least 1"
 pub type Name = Text where it.chars.any(spelling.is_visible), "can't be blank"
@@ -32,6 +35,7 @@ pub fn Lot.whole_pallets(self) -> Count? {
 pub data Buyer {
   name: Name,
   spending_limit: Money? = none,  // This covers all of the buyer's instructions together.
+  brokerage: Rate? = none,
 }
 
 pub type Gardens = List<Name> where it.size > 0, "can't be empty: leave it out for any garden"

@@ -150,6 +150,12 @@ test "a sale is read from JSON" {
   expect sale.instructions == [Instruction { ..order("A1", 3.10, 80, 5000), gardens: ["Milima"] }]
 }
 
+test "a buyer's rate is read from JSON, and 0 isn't the same as none" {
+  (given, rate): (Str, Rate?) = each(("0", 0), ("0.5", 0.5), ("100", 100), ("null", none))
+  sale = Sale.from_json(written.replace("9000", `9000, "brokerage": ` + given))
+  expect sale.buyers[0].brokerage == rate
+}
+
 test "a value that makes no sense is refused as it's read" {
   (good, bad) = each(
     ("40", "0"),

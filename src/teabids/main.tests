@@ -255,3 +255,21 @@ test "damaged input never causes a panic" (position: u16, new_byte: u8?) {
   sale = Sale.from_json(input) catch _ { return }
   _ = teabids.tables(Results.of(sale))
 }
+
+// A sale of one lot to A, whose rate is written as given.
+fn with_rate(rate: Str) -> Text {
+  tasted(`"max_lots": 1`, count: 1).replace(`"name": "A"`, `"name": "A", "brokerage": ` + rate)
+}
+
+test "a rate that isn't a percentage with at most two decimals refuses the sale" with scenarios {
+  (rate, reason) = each(
+    ("-1", "must be from 0 to 100"),
+    ("100.01", "must be from 0 to 100"),
+    ("0.125", "must have at most 2 digits after the point"),
+    (`"1%"`, "isn't valid"),
+  )
+  with_tool(() => {
+    expect run_command("-", input: with_rate(rate))
+      == CommandResult { exit_code: 1, stderr: "teabids: \"buyers[0].brokerage\": {reason}\n" }
+  })
+}

@@ -4,7 +4,7 @@ part auction_terms
 import ./accounts { Account, choices_among, not_set_aside, spare_keeps_next_choice }
 import ./balances { Balance, Cap, is_reduced, rest_of }
 import ./bidding { Bidder, Share, Verdict, sacks_won }
-import ./sale { Amount, Count, Instruction, Lot, Money, Sale, Usd }
+import ./sale { Amount, Count, Instruction, Lot, Money, Rate, Sale, Usd }
 
 pub data Outcome {
   verdicts: List<Verdict>,  // One for each lot, in the catalog's order.
@@ -94,17 +94,20 @@ fn Ledger.bidder(self, sale: Sale, spare_allowances: [Money?], at: Size, lot: Lo
     return Bidder.absent(buyer)
   }
 
+  rate = sale.buyers[buyer].rate()
+
   // On its own first choice, an instruction bids as if nobody had set anything aside.
   if instruction.first_choices.has(lot.number) {
-    bidder_with(instruction, buyer, lot, @accounts[at].balance, @allowances[buyer])
+    bidder_with(instruction, buyer, rate, lot, @accounts[at].balance, @allowances[buyer])
   } else {
-    bidder_with(instruction, buyer, lot, @accounts[at].spare, spare_allowances[buyer])
+    bidder_with(instruction, buyer, rate, lot, @accounts[at].spare, spare_allowances[buyer])
   }
 }
 
 fn bidder_with(
   instruction: Instruction,
   buyer: Size,
+  rate: Rate,
   lot: Lot,
   balance: Balance,
   allowance: Money?,
@@ -113,7 +116,7 @@ fn bidder_with(
   if sacks == 0 { return Bidder.absent(buyer) }
 
   money = if allowance is some(left) { min(left, balance.budget) } else { balance.budget }
-  Bidder { buyer, max_price: instruction.price_limit(lot), sacks, money }
+  Bidder { buyer, max_price: instruction.price_limit(lot), sacks, money, rate }
 }
 
 fn Ledger.charge(edit self, sale: Sale, garden: Str, shares: [Share]) {

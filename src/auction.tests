@@ -1,5 +1,5 @@
 import ./sale { Count, GardenLimit, Instruction, LotPrice, Money, Name, Papers, Price }
-import ./samples { lot, milima, order, papers }
+import ./samples { lot, milima, order, papers, with_rate }
 
 // Describes how each lot ended, as in "2.51 A1:40, no bid".
 fn story(written: Papers) -> Text {
@@ -307,4 +307,30 @@ test "a buyer may set aside more than their spending limit, however much that ad
   var written = papers([lot(1), lot(2)], orders + [order("A4", 3.00)])
   written.buyers[0].spending_limit = 4000
   expect story(written) == "no bid, 2.00 A1:40"
+}
+
+test "a budget has to cover the brokerage too" {
+  (budget, expected): (Money, Str) = each((4020, "2.00 A:40"), (4019.99, "only 1.99"))
+  expect story(with_rate(papers([lot(1)], [order("A", 3.00, 40, budget)]), 0.5)) == expected
+}
+
+test "a spending limit has to cover the brokerage on every purchase" {
+  (limit, expected): (Money, Str) =
+    each((8040, "2.00 A1:40, 2.00 A2:40"), (8039.99, "2.00 A1:40, only 1.99"))
+  var written = with_rate(papers([lot(1), lot(2)], [order("A1", 3.00), order("A2", 3.00)]), 0.5)
+  written.buyers[0].spending_limit = limit
+  expect story(written) == expected
+}
+
+test "a rival's bid only sets the price as far as they could pay its brokerage" {
+  orders = [order("A", 3.00, 40, 5500), order("B", 2.60)]
+  expect story(papers([lot(1)], orders)) == "2.61 A:40"
+  expect story(with_rate(papers([lot(1)], orders), 10)) == "2.51 B:40"
+}
+
+test "a partner is only dealt the pallets whose brokerage they can pay" {
+  orders = [order("A", 2.00, 40, 4000), order("B", 2.00, 40)]
+  written = papers([lot(1, 60)], orders, [["A", "B"]])
+  expect story(written) == "2.00 A:40 B:20"
+  expect story(with_rate(written, 0.01)) == "2.00 A:20 B:40"
 }

@@ -62,6 +62,7 @@ spec fn Ledger.backs(self, sale: Sale, lot: Lot, at: Int, bidder: Bidder) -> Boo
 
   sale.instructions[at].describes(lot)
     and bidder.max_price == sale.instructions[at].valuation(lot)
+    and bidder.rate == sale.rate_for(at)
     and @accounts[at].balance.has_room(lot.garden, bidder.sacks)
     and bidder.money <= @accounts[at].balance.budget
     and if @allowances[bidder.buyer] is some(left) { bidder.money <= left }
@@ -86,7 +87,7 @@ pub spec fn is_as_instructed(sale: Sale, lot: Lot, verdict: Verdict) -> Bool {
       sale.instructions.get(share.instruction) is some(instruction)
         and instruction.describes(lot)
         and price <= instruction.valuation(lot)
-        and share.cost.units == share.sacks * lot.kg_per_sack * price.units
+        and share.is_costed(lot, price, sale.rate_for(share.instruction))
     }
 }
 
@@ -179,7 +180,13 @@ spec fn bidder_after(sale: Sale, earlier: [Verdict], lot: Lot, at: Int) -> Bidde
     cents = min(cents, limit.units - billed - kept)
   }
 
-  Bidder { buyer, max_price: instruction.valuation(lot), sacks, money: Usd.units(max(cents, 0)) }
+  Bidder {
+    buyer,
+    max_price: instruction.valuation(lot),
+    sacks,
+    money: Usd.units(max(cents, 0)),
+    rate: sale.rate_for(at),
+  }
 }
 
 spec fn bidders_after(sale: Sale, earlier: [Verdict], lot: Lot) -> [Bidder] {

@@ -1,20 +1,22 @@
 // Sells one lot: finds the highest bid, and the price that it has to pay.
 part bidding_terms
 
+import ./brokerage { brokerage_on, cents_of_brokerage, cents_with_brokerage, tea_within }
 import ./pallets
-import ./sale { Amount, Count, Lot, Money, Price, Usd }
+import ./sale { Amount, Count, Lot, Money, Price, Rate, Usd }
 
 // What one instruction may still commit to the lot on offer. It has no sacks if it doesn't want it.
-pub data Bidder { buyer: Size, max_price: Price, sacks: Amount, money: Money }
+// The money has to cover both the tea and the brokerage, at its buyer's rate.
+pub data Bidder { buyer: Size, max_price: Price, sacks: Amount, money: Money, rate: Rate }
 
 pub fn Bidder.absent(buyer: Size) -> Bidder {
   claim result.buyer == buyer and result.sacks == 0
 
-  Bidder { buyer, max_price: 0.01, sacks: 0, money: 0 }
+  Bidder { buyer, max_price: 0.01, sacks: 0, money: 0, rate: 0 }
 }
 
-// The part of a lot that went to one instruction.
-pub data Share { instruction: Size, sacks: Count, cost: Money }
+// The part of a lot that went to one instruction. Its cost includes the brokerage.
+pub data Share { instruction: Size, sacks: Count, brokerage: Money, cost: Money }
 
 pub type Verdict = sold(price: Price, shares: List<Share>) | below_reserve(best_bid: Price) | no_bid
 
@@ -38,14 +40,16 @@ fn Bidder.top_price(self, lot: Lot) -> Price? {
   }
 
   if @sacks < lot.sacks { return none }
-  Price.of(min(@max_price, Usd.units(@money.units / lot.kg_per_sack / lot.sacks)))
+  for_tea = tea_within(@money, @rate)
+  Price.of(min(@max_price, Usd.units(for_tea.units / lot.kg_per_sack / lot.sacks)))
 }
 
 fn Bidder.pallets_at(self, lot: Lot, price: Price) -> Amount {
   claim result == @most_pallets(lot, price.units)
 
   if price > @max_price or @sacks < lot.sacks_per_pallet { return 0 }
-  count = min(@sacks, @money.units / price.units / lot.kg_per_sack) / lot.sacks_per_pallet
+  for_tea = tea_within(@money, @rate)
+  count = min(@sacks, for_tea.units / price.units / lot.kg_per_sack) / lot.sacks_per_pallet
   prove @can_buy(lot, count * lot.sacks_per_pallet, price.units)
   prove not @can_buy(lot, (count + 1) * lot.sacks_per_pallet, price.units)
   count
@@ -128,8 +132,10 @@ fn beats(price: Price, best: Bid?) -> Bool {
 data Portion { instruction: Size, sacks: Count }
 
 // This is inline so that the caller can show that the cost fits: it's within a winner's budget.
-inline fn Portion.priced(self, lot: Lot, price: Price) -> Share {
-  Share { instruction: @instruction, sacks: @sacks, cost: price * lot.kg_per_sack * @sacks }
+inline fn Portion.priced(self, lot: Lot, price: Price, rate: Rate) -> Share {
+  tea = price * lot.kg_per_sack * @sacks
+  brokerage = brokerage_on(tea, rate)
+  Share { instruction: @instruction, sacks: @sacks, brokerage, cost: tea + brokerage }
 }
 
 fn divide(lot: Lot, bidders: [Bidder], partners: [Size], price: Price) -> List<Portion> {
@@ -228,7 +234,7 @@ pub fn sell(lot: Lot, bidders: [Bidder], splits: [List<Size>] = []) -> Verdict {
     every share in shares {
       share.instruction < bidders.size
         and bidders[share.instruction].can_buy(lot, share.sacks, price.units)
-        and share.cost.units == share.sacks * lot.kg_per_sack * price.units
+        and share.is_costed(lot, price, bidders[share.instruction].rate)
     }
   }
 
@@ -248,7 +254,7 @@ pub fn sell(lot: Lot, bidders: [Bidder], splits: [List<Size>] = []) -> Verdict {
   }
 
   price = hammer_price(lot.reserve, top.price, next_bid(lot, bidders, splits, winners))
-  sold = winners.map(winner => winner.priced(lot, price))
+  sold = winners.map(winner => winner.priced(lot, price, bidders[winner.instruction].rate))
   prove is_top_bid(lot, bidders, splits, top.price.units)
   prove goes_to(lot, bidders, splits, top.party, top.price.units, sold)
   proof lone_bids_contest(lot, bidders, splits, sold, price.units + 1)

@@ -1,11 +1,11 @@
 import ./samples { lot }
 
 fn bidder(buyer: Size, max_price: Price, sacks: Amount = 40, money: Money = 1_000_000) -> Bidder {
-  Bidder { buyer, max_price, sacks, money }
+  Bidder { buyer, max_price, sacks, money, rate: 0 }
 }
 
 fn sold_whole(instruction: Size, price: Price, cost: Money) -> Verdict {
-  :sold(price, [Share { instruction, sacks: 40, cost }])
+  :sold(price, [Share { instruction, sacks: 40, brokerage: 0, cost }])
 }
 
 test "a lone bidder pays the reserve" {
@@ -48,7 +48,15 @@ test "the largest numbers don't overflow" {
   rich = [bidder(0, fortune, most, fortune), bidder(1, fortune, most, fortune)]
   expect sell(Lot { ..lot(1, most), kg_per_sack: most }, rich) == :no_bid
   expect sell(Lot { ..lot(1, 1), kg_per_sack: 1 }, rich)
-    == :sold(fortune, [Share { instruction: 0, sacks: 1, cost: fortune }])
+    == :sold(fortune, [Share { instruction: 0, sacks: 1, brokerage: 0, cost: fortune }])
+}
+
+test "the largest budget leaves room for its brokerage" {
+  fortune = Usd.units(Int.max_value())
+  half = fortune.div(2, :down)
+  rich = [0, 1].map(buyer => Bidder { ..bidder(buyer, fortune, 1, fortune), rate: 100 })
+  expect sell(Lot { ..lot(1, 1), kg_per_sack: 1 }, rich)
+    == :sold(half, [Share { instruction: 0, sacks: 1, brokerage: half, cost: half * 2 }])
 }
 
 test "the largest lot can be split" {

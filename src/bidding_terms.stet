@@ -2,7 +2,15 @@
 part of bidding
 
 pub spec fn Bidder.can_buy(self, lot: Lot, sacks: Int, cents: Int) -> Bool {
-  sacks <= @sacks and cents <= @max_price.units and sacks * lot.kg_per_sack * cents <= @money.units
+  sacks <= @sacks
+    and cents <= @max_price.units
+    and cents_with_brokerage(sacks * lot.kg_per_sack * cents, @rate) <= @money.units
+}
+
+// The share costs its tea, plus the brokerage on just that tea.
+pub spec fn Share.is_costed(self, lot: Lot, price: Price, rate: Rate) -> Bool {
+  tea = @sacks * lot.kg_per_sack * price.units
+  @brokerage.units == cents_of_brokerage(tea, rate) and @cost.units == tea + @brokerage.units
 }
 
 spec fn Bidder.most_pallets(self, lot: Lot, cents: Int) -> Int {
@@ -15,7 +23,7 @@ spec fn Bidder.most_pallets(self, lot: Lot, cents: Int) -> Int {
 
   if not 1 <= cents <= @max_price.units { return 0 }
   pallet_cost = lot.sacks_per_pallet * lot.kg_per_sack * cents
-  min(@sacks / lot.sacks_per_pallet, @money.units / pallet_cost)
+  min(@sacks / lot.sacks_per_pallet, tea_within(@money, @rate).units / pallet_cost)
 }
 
 spec fn partners_can_buy(lot: Lot, bidders: [Bidder], partners: [Size], cents: Int) -> Bool {

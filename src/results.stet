@@ -10,7 +10,14 @@ import ./sale { Instruction, Lot, Money, Price, Sale }
 pub data Results { sold: List<Sold>, unsold: List<Unsold>, unfilled: List<Unfilled> }
 
 pub data Sold { lot: Lot, price: Price, purchases: List<Purchase> }
-pub data Purchase { buyer: Text, instruction: Text, sacks: Int, cost: Money }
+
+pub data Purchase {
+  buyer: Text,
+  instruction: Text,
+  sacks: Int,
+  brokerage: Money? = none,  // This is given if the buyer has a rate, even 0.
+  cost: Money,               // The tea and the brokerage together.
+}
 
 // The best bid is none if nobody bid for all of the lot.
 pub data Unsold { lot: Lot, best_bid: Price? }
@@ -89,10 +96,12 @@ pub fn Results.of(sale: Sale) -> Results {
 
 fn purchase(sale: Sale, share: Share) -> Purchase {
   instruction = sale.instructions[share.instruction]
+  has_rate = sale.buyers[sale.buyer_of[share.instruction]].brokerage is not none
   Purchase {
     buyer: instruction.buyer,
     instruction: instruction.id,
     sacks: share.sacks,
+    brokerage: if has_rate { share.brokerage } else { none },
     cost: share.cost,
   }
 }

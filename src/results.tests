@@ -1,5 +1,5 @@
-import ./sale { GardenLimit }
-import ./samples { lot, milima, order, papers }
+import ./sale { GardenLimit, Rate }
+import ./samples { lot, milima, order, papers, with_rate }
 
 test "the results name the buyers, the unsold lots and the unfilled instructions" {
   lots = [lot(11), lot(12, reserve: 2.60), lot(13, sacks: 200), lot(14)]
@@ -98,4 +98,52 @@ test "money that's set aside lowers the best bid, and waiting may leave an order
     unsold: [Unsold { lot: lot(1), best_bid: 1.50 }],
     unfilled: [short("A", 80, 40, 5000)],
   }
+}
+
+fn charged(sacks: Int, brokerage: Money, cost: Money) -> Purchase {
+  Purchase { ..bought("A", sacks, cost), brokerage }
+}
+
+test "a purchase costs its tea and its brokerage, and the price is for the tea alone" {
+  (rate, brokerage, cost): (Rate, Money, Money) =
+    each((0.5, 20, 4020), (0, 0, 4000), (100, 4000, 8000))
+  written = with_rate(papers([lot(1)], [order("A", 3.00, 40, 20_000)]), rate)
+  expect Results.of(Sale.new(written)).sold
+    == [Sold { lot: lot(1), price: 2.00, purchases: [charged(40, brokerage, cost)] }]
+}
+
+test "brokerage comes off the budget that's left" {
+  orders = [
+    order("A", 3.00, 120, 20_000),
+    Instruction { ..order("B", 2.50, 40, 20_000), lots: [1] },
+  ]
+  expect Results.of(Sale.new(with_rate(papers([lot(1), lot(2)], orders), 1.25))) == Results {
+    sold: [
+      Sold { lot: lot(1), price: 2.51, purchases: [charged(40, 62.75, 5082.75)] },
+      Sold { lot: lot(2), price: 2.00, purchases: [charged(40, 50, 4050)] },
+    ],
+    unsold: [],
+    unfilled: [short("A", 120, 80, 10_867.25), short("B", 40, 0, 20_000)],
+  }
+}
+
+test "each purchase's brokerage is rounded by itself" {
+  (rate, brokerage, cost): (Rate, Money, Money) = each((0.5, 13.07, 2626.07), (0.33, 8.62, 2621.62))
+  lots = [1, 2].map(number => Lot { ..lot(number, 20, 2.01), kg_per_sack: 65 })
+  written = with_rate(papers(lots, [order("A", 3.00, 40, 20_000)]), rate)
+  expect Results.of(Sale.new(written)).sold
+    == lots.map(each => Sold { lot: each, price: 2.01, purchases: [charged(20, brokerage, cost)] })
+}
+
+test "each partner pays their own rate on their own share" {
+  orders = [order("A", 3.00, 20, 20_000), order("B", 3.00, 20, 20_000)]
+  purchases = [charged(20, 20, 2020), bought("B", 20, 2000)]
+  expect Results.of(Sale.new(with_rate(papers([lot(1)], orders, [["A", "B"]]), 1))).sold
+    == [Sold { lot: lot(1), price: 2.00, purchases }]
+}
+
+test "brokerage doesn't count toward a price limit" {
+  orders = [order("A", 3.00, 40, 20_000), order("B", 2.99, 40, 20_000)]
+  expect Results.of(Sale.new(with_rate(papers([lot(1)], orders), 10))).sold
+    == [Sold { lot: lot(1), price: 3.00, purchases: [charged(40, 600, 6600)] }]
 }

@@ -30,6 +30,11 @@ spec fn are_purchases_of(sale: Sale, shares: [Share], purchases: [Purchase]) -> 
       and purchases[at].instruction == winner.id
       and purchases[at].sacks == share.sacks
       and purchases[at].cost == share.cost
+      and if sale.buyers[sale.buyer_of[share.instruction]].brokerage is none {
+        purchases[at].brokerage is none
+      } else {
+        purchases[at].brokerage == share.brokerage
+      }
   }
 }
 
@@ -90,7 +95,7 @@ spec fn Sold.keeps_to_papers(self, sale: Sale) -> Bool {
     and (@purchases.size == 1 or @is_split_as_agreed(sale))
     and every each in @purchases {
       each.sacks >= 1
-        and each.cost.units == each.sacks * @lot.kg_per_sack * @price.units
+        and each.is_billed_as_agreed(sale, each.sacks * @lot.kg_per_sack * @price.units)
         and each.was_asked_for(sale, @lot, @price)
     }
 }
@@ -101,6 +106,22 @@ spec fn Sold.is_split_as_agreed(self, sale: Sale) -> Bool {
     every each in @purchases {
       ids.any(id => id == each.instruction) and each.sacks % @lot.sacks_per_pallet == 0
     }
+  }
+}
+
+// The purchase costs its tea and its brokerage, which it shows just if the buyer has a rate. That's
+// within half a cent of the exact percentage, and is never a full half under. This is said without
+// the formula that the other claims use, so that one slip can't change both.
+spec fn Purchase.is_billed_as_agreed(self, sale: Sale, tea: Int) -> Bool {
+  any buyer in sale.buyers {
+    buyer.name == @buyer
+      and if buyer.brokerage is some(rate) {
+        @brokerage is some(amount)
+          and -5000 < amount.units * 10_000 - tea * rate.units <= 5000
+          and @cost.units == tea + amount.units
+      } else {
+        @brokerage is none and @cost.units == tea
+      }
   }
 }
 

@@ -38,6 +38,9 @@ pub data Buyer {
   brokerage: Rate? = none,
 }
 
+// A buyer who has no rate pays for the tea alone.
+pub fn Buyer.rate(self) -> Rate { @brokerage else 0 }
+
 pub type Gardens = List<Name> where it.size > 0, "can't be empty: leave it out for any garden"
 pub type LotNumbers = List<Count> where it.size > 0, "can't be empty: leave it out for any lot"
 

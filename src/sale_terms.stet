@@ -19,6 +19,14 @@ pub spec fn Instruction.valuation(self, lot: Lot) -> Price {
   @garden_limits[at].max_price else @max_price
 }
 
+// The rate that an instruction's purchases are charged at. The claims use this, and the code uses
+// `Buyer.rate`.
+pub spec fn Sale.rate_for(self, at: Int) -> Rate {
+  require 0 <= at < @instructions.size
+
+  if @buyers[@buyer_of[at]].brokerage is some(rate) { rate } else { 0 }
+}
+
 // With no repeats, a lot's number, a buyer's name or an instruction's id stands for one position.
 pub spec fn has_no_repeats(lots: [Lot], buyers: [Buyer], instructions: [Instruction]) -> Bool {
   are_distinct(lots.map(lot => lot.number))

@@ -1,5 +1,5 @@
 // Short ways to write papers in tests.
-import ./sale { Buyer, Count, Instruction, Lot, Money, Name, Papers, Price, Split }
+import ./sale { Buyer, Count, Instruction, Lot, Money, Name, Papers, Price, Rate, Split }
 
 // A sack weighs 50 kg, so 40 sacks at $2.00 cost $4,000.
 pub fn lot(number: Count, sacks: Count = 40, reserve: Price = 2.00) -> Lot {
@@ -21,4 +21,10 @@ pub fn order(
 // The buyers are A to D, and have no spending limits.
 pub fn papers(lots: [Lot], instructions: [Instruction], splits: [Split] = []) -> Papers {
   Papers { lots, buyers: ["A", "B", "C", "D"].map(name => Buyer { name }), instructions, splits }
+}
+
+// The same papers, but A has a rate.
+pub fn with_rate(take written: Papers, rate: Rate) -> Papers {
+  written.buyers[0].brokerage = rate
+  written
 }

@@ -257,7 +257,7 @@ test "damaged input never causes a panic" (position: u16, new_byte: u8?) {
 }
 
 // A sale of one lot to A, whose rate is written as given.
-fn with_rate(rate: Str) -> Text {
+fn sale_at(rate: Str) -> Text {
   tasted(`"max_lots": 1`, count: 1).replace(`"name": "A"`, `"name": "A", "brokerage": ` + rate)
 }
 
@@ -269,7 +269,7 @@ test "a rate that isn't a percentage with at most two decimals refuses the sale"
     (`"1%"`, "isn't valid"),
   )
   with_tool(() => {
-    expect run_command("-", input: with_rate(rate))
+    expect run_command("-", input: sale_at(rate))
       == CommandResult { exit_code: 1, stderr: "teabids: \"buyers[0].brokerage\": {reason}\n" }
   })
 }

@@ -1,9 +1,10 @@
 // Sets aside an instruction's sacks, lots and money for the first choices that are still to come.
 import ./balances { Balance, Cap, rest_of }
-import ./sale { Count, Instruction, Lot, Money, Price, Usd }
+import ./brokerage { brokerage_on, cents_with_brokerage, tea_within }
+import ./sale { Count, Instruction, Lot, Money, Price, Rate, Usd }
 
-// A first choice, with the instruction's price limit for it.
-pub data Choice { lot: Lot, max_price: Price }
+// A first choice, with the instruction's price limit for it and its buyer's rate.
+pub data Choice { lot: Lot, max_price: Price, rate: Rate }
 
 pub type Account {
   pub readonly balance: Balance,
@@ -15,14 +16,14 @@ pub type Account {
 }
   claim @spare == not_set_aside(@balance, @choices)
 
-pub fn Account.new(instruction: Instruction, catalog: [Lot]) -> Account {
+pub fn Account.new(instruction: Instruction, rate: Rate, catalog: [Lot]) -> Account {
   claim result.balance == Balance.new(instruction)
-  claim result.choices == choices_among(instruction, catalog)
+  claim result.choices == choices_among(instruction, rate, catalog)
 
   balance = Balance.new(instruction)
   choices = catalog
     .filter(lot => instruction.first_choices.has(lot.number))
-    .map(lot => Choice { lot, max_price: instruction.price_limit(lot) })
+    .map(lot => Choice { lot, max_price: instruction.price_limit(lot), rate })
   Account { balance, choices, spare: set_aside(balance, choices) }
 }
 
@@ -60,17 +61,23 @@ fn set_aside(balance: Balance, choices: [Choice]) -> Balance {
 
 // The budget is divided first, since the whole cost may be too large to hold.
 fn Choice.cost_within(self, sacks: Count, budget: Money) -> Money {
-  claim result.units == min(sacks * @lot.kg_per_sack * @max_price.units, budget.units)
+  claim result.units == min(@cents_for(sacks), budget.units)
 
-  if @max_price.units > budget.units / @lot.kg_per_sack / sacks { return budget }
-  @max_price * @lot.kg_per_sack * sacks
+  if @max_price.units > tea_within(budget, @rate).units / @lot.kg_per_sack / sacks { return budget }
+  tea = @max_price * @lot.kg_per_sack * sacks
+  tea + brokerage_on(tea, @rate)
+}
+
+// What it would cost to buy these sacks at the price limit.
+spec fn Choice.cents_for(self, sacks: Int) -> Int {
+  cents_with_brokerage(sacks * @lot.kg_per_sack * @max_price.units, @rate)
 }
 
 // First choices have no rank, so they're in the order of the lots.
-pub spec fn choices_among(instruction: Instruction, lots: [Lot]) -> [Choice] {
+pub spec fn choices_among(instruction: Instruction, rate: Rate, lots: [Lot]) -> [Choice] {
   lots
     .filter(lot => instruction.first_choices.has(lot.number))
-    .map(lot => Choice { lot, max_price: instruction.valuation(lot) })
+    .map(lot => Choice { lot, max_price: instruction.valuation(lot), rate })
 }
 
 // Each choice sets aside from what the earlier ones left, and takes nothing if it can't have a
@@ -82,20 +89,15 @@ pub spec fn not_set_aside(balance: Balance, choices: [Choice]) -> Balance {
     if sacks >= 1 and result.has_room(garden, sacks) { balance.has_room(garden, sacks) }
   }
 
-  Choice { lot, max_price } = choices.last() else return balance
+  choice = choices.last() else return balance
   left = not_set_aside(balance, choices[..choices.size - 1])
-  sacks = min(lot.sacks, left.room_for(lot.garden))
-  if sacks == 0 {
-    left
-  } else {
-    left.less(lot.garden, sacks, sacks * lot.kg_per_sack * max_price.units)
-  }
+  sacks = min(choice.lot.sacks, left.room_for(choice.lot.garden))
+  if sacks == 0 { left } else { left.less(choice.lot.garden, sacks, choice.cents_for(sacks)) }
 }
 
-// Whether the balance could buy the whole of this choice, at its price limit.
+// Whether the balance could buy the whole of this choice, at its price limit and with brokerage.
 pub spec fn Choice.is_in_reach(self, balance: Balance) -> Bool {
-  balance.has_room(@lot.garden, @lot.sacks)
-    and @lot.sacks * @lot.kg_per_sack * @max_price.units <= balance.budget.units
+  balance.has_room(@lot.garden, @lot.sacks) and @cents_for(@lot.sacks) <= balance.budget.units
 }
 
 // Whatever is bought with the spare part of a balance, the next choice stays in reach.

@@ -1,7 +1,7 @@
 // Takes the catalog in order, and carries what each buyer has left from one lot to the next.
 part auction_terms
 
-import ./accounts { Account, choices_among, not_set_aside, spare_keeps_next_choice }
+import ./accounts { Account, Choice, choices_among, not_set_aside, spare_keeps_next_choice }
 import ./balances { Balance, Cap, is_reduced, rest_of }
 import ./bidding { Bidder, Share, Verdict, sacks_won }
 import ./sale { Amount, Count, Instruction, Lot, Money, Rate, Sale, Usd }
@@ -18,7 +18,9 @@ type Ledger {
 
 fn Ledger.new(sale: Sale) -> Ledger {
   Ledger {
-    accounts: sale.instructions.map(each => Account.new(each, sale.lots)),
+    accounts: List.filled_by(sale.instructions.size, at => {
+      Account.new(sale.instructions[at], sale.buyers[sale.buyer_of[at]].rate(), sale.lots)
+    }),
     allowances: sale.buyers.map(buyer => buyer.spending_limit),
   }
 }

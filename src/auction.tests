@@ -334,3 +334,28 @@ test "a partner is only dealt the pallets whose brokerage they can pay" {
   expect story(written) == "2.00 A:40 B:20"
   expect story(with_rate(written, 0.01)) == "2.00 A:20 B:40"
 }
+
+test "money is set aside for a first choice's brokerage too" {
+  // Lot 2 may cost $6,600, and lot 1 costs $4,400 at its reserve.
+  (budget, expected): (Money, Str) =
+    each((11_000, "2.00 A:40, 3.00 A:40"), (10_999.99, "only 1.99, 3.00 A:40"))
+  orders = [waiting("A", [2], 80, budget), Instruction { ..order("B", 2.99), lots: [2] }]
+  expect story(with_rate(papers([lot(1), lot(2)], orders), 10)) == expected
+}
+
+test "brokerage that's set aside comes off the spending limit for the buyer's other instructions" {
+  (limit, expected): (Money, Str) =
+    each((11_000, "2.00 A1:40, 2.00 A2:40"), (10_999.99, "only 1.99, 2.00 A2:40"))
+  orders = [Instruction { ..order("A1", 2.00), lots: [1] }, waiting("A2", [2])]
+  var written = with_rate(papers([lot(1), lot(2)], orders), 10)
+  written.buyers[0].spending_limit = limit
+  expect story(written) == expected
+}
+
+test "a choice whose brokerage makes its cost too large to hold sets aside the whole budget" {
+  fortune = Usd.units(Int.max_value())
+  lots = [lot(1), Lot { ..lot(2, 1), kg_per_sack: 1 }]
+  patient = Instruction { ..waiting("A", [2], 41, fortune), max_price: fortune - 10_000 }
+  expect story(papers(lots, [patient])) == "2.00 A:40, 2.00 A:1"
+  expect story(with_rate(papers(lots, [patient]), 0.01)) == "no bid, 2.00 A:1"
+}

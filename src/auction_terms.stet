@@ -38,7 +38,7 @@ spec fn Ledger.balances(self) -> [Balance] { @accounts.map(account => account.ba
 // Each instruction is waiting for just those of these lots that are its first choices.
 spec fn Ledger.awaits(self, sale: Sale, lots: [Lot]) -> Bool {
   @is_for(sale) and every at, instruction in sale.instructions {
-    @accounts[at].choices == choices_among(instruction, lots)
+    @accounts[at].choices == choices_among(instruction, sale.rate_for(at), lots)
   }
 }
 
@@ -140,12 +140,14 @@ spec fn balance_after(sale: Sale, earlier: [Verdict], at: Int) -> Balance {
 spec fn spare_after(sale: Sale, earlier: [Verdict], at: Int) -> Balance {
   require 0 <= at < sale.instructions.size
 
-  later = lots_after_next(sale, earlier)
-  not_set_aside(balance_after(sale, earlier, at), choices_among(sale.instructions[at], later))
+  not_set_aside(balance_after(sale, earlier, at), choices_after_next(sale, earlier, at))
 }
 
-spec fn lots_after_next(sale: Sale, earlier: [Verdict]) -> [Lot] {
-  sale.lots[min(earlier.size + 1, sale.lots.size)..]
+spec fn choices_after_next(sale: Sale, earlier: [Verdict], at: Int) -> [Choice] {
+  require 0 <= at < sale.instructions.size
+
+  later = sale.lots[min(earlier.size + 1, sale.lots.size)..]
+  choices_among(sale.instructions[at], sale.rate_for(at), later)
 }
 
 // The money that all of a buyer's instructions have set aside before the next lot.
@@ -230,7 +232,7 @@ spec fn keeps_next_choice(sale: Sale, earlier: [Verdict], lot: Lot, share: Share
   instruction = sale.instructions.get(share.instruction) else return false
   if instruction.first_choices.has(lot.number) { return true }
 
-  next = choices_among(instruction, lots_after_next(sale, earlier)).first() else return true
+  next = choices_after_next(sale, earlier, share.instruction).first() else return true
   before = balance_after(sale, earlier, share.instruction)
   if next.is_in_reach(before) {
     next.is_in_reach(before.less(lot.garden, share.sacks, share.cost.units))
@@ -256,7 +258,7 @@ proof fn bids_honor_first_choices(sale: Sale, earlier: [Verdict], lot: Lot, verd
 
   unfold bidders_after(sale, earlier, lot)
   prove every share in verdict.shares() { keeps_next_choice(sale, earlier, lot, share) } by {
-    choices = choices_among(sale.instructions[share.instruction], lots_after_next(sale, earlier))
+    choices = choices_after_next(sale, earlier, share.instruction)
     before = balance_after(sale, earlier, share.instruction)
     spare_keeps_next_choice(before, choices, lot.garden, share.sacks, share.cost.units)
   }

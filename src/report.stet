@@ -27,15 +27,17 @@ fn lot_columns() -> List<Column> { [figures("Lot"), words("Garden"), words("Grad
 fn lot_cells(lot: Lot) -> List<Text> { ["{lot.number}", lot.garden, lot.grade] }
 
 fn sold_table(lots: [Sold]) -> Text {
-  columns = lot_columns()
-    + [figures("Sacks"), figures("$/kg"), figures("Cost"), words("Buyer"), words("Instruction")]
+  has_brokerage = lots.any(sold => sold.purchases.any(each => each.brokerage is not none))
+  var columns = lot_columns() + [figures("Sacks"), figures("$/kg")]
+  if has_brokerage { columns.push(figures("Brokerage")) }
+  columns += [figures("Cost"), words("Buyer"), words("Instruction")]
+
   var rows = List<List<Text>>()
   for sold in lots {
     for each in sold.purchases {
-      rows.push(
-        lot_cells(sold.lot)
-          + ["{each.sacks}", dollars(sold.price), dollars(each.cost), each.buyer, each.instruction]
-      )
+      var cells = lot_cells(sold.lot) + ["{each.sacks}", dollars(sold.price)]
+      if has_brokerage { cells.push(dollars(each.brokerage else 0)) }
+      rows.push(cells + [dollars(each.cost), each.buyer, each.instruction])
     }
   }
 

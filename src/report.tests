@@ -20,6 +20,23 @@ test "any price and cost read back to the cent" (price: Price, cost: Money) {
   expect cents_in(row[4]) == price.units and cents_in(row[5]) == cost.units
 }
 
+test "one purchase with a brokerage gives every row the column" {
+  plain = Purchase { buyer: "B", instruction: "B1", sacks: 20, cost: 2000 }
+  charged = Purchase { buyer: "A", instruction: "A1", sacks: 20, brokerage: 1500, cost: 3500 }
+  lots = [
+    Sold { lot: lot(1, 20), price: 2.00, purchases: [plain] },
+    Sold { lot: lot(2), price: 2.00, purchases: [plain, charged] },
+  ]
+  expect sold_table(lots) == """
+    Sold lots
+    Lot  Garden    Grade  Sacks  $/kg  Brokerage      Cost  Buyer  Instruction
+      1  Kangaita  PF1       20  2.00       0.00  2,000.00  B      B1
+      2  Kangaita  PF1       20  2.00       0.00  2,000.00  B      B1
+      2  Kangaita  PF1       20  2.00   1,500.00  3,500.00  A      A1
+
+    """
+}
+
 test "every unsold lot has a row, which says if it had no bid" {
   unsold = [
     Unsold { lot: lot(9), best_bid: none },

@@ -2,7 +2,7 @@
 // goes into a sale or comes out of one.
 import json
 import teabids { Buyer, GardenLimit, Instruction, Lot, LotPrice, Mistake, Papers, Sale, Split }
-import teabids { Count, Gardens, LotNumbers, Money, Name, Price, Usd }
+import teabids { Count, Gardens, LotNumbers, Money, Name, Price, Rate, Usd }
 import teabids { Purchase, Results, Sold, Unfilled, Unsold, Warning }
 
 fn lot(number: Count, reserve: Price) -> Lot {
@@ -73,5 +73,19 @@ test "a user can value each tea and name first choices, in Stet or in JSON" {
 
   results = Results.of(Sale.new(written))
   expect results.sold.map(each => each.lot.number) == [2]
+  expect Results.of(Sale.from_json(json.encode(written))) == results
+}
+
+test "a user can give a buyer a rate, and read their brokerage, in Stet or in JSON" {
+  rate: Rate = 1
+  var written = papers(["A", "B"])
+  written.buyers[0] = Buyer { name: "A", brokerage: rate }
+
+  results = Results.of(Sale.new(written))
+  expect results.sold[0].purchases == [
+    Purchase { buyer: "A", instruction: "A", sacks: 20, brokerage: 20, cost: 2020 },
+    Purchase { buyer: "B", instruction: "B", sacks: 20, cost: 2000 },
+  ]
+  expect json.encode(results).contains(`{"buyer":"B","instruction":"B","sacks":20,"cost":2000.00}`)
   expect Results.of(Sale.from_json(json.encode(written))) == results
 }

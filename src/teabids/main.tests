@@ -273,3 +273,27 @@ test "a rate that isn't a percentage with at most two decimals refuses the sale"
       == CommandResult { exit_code: 1, stderr: "teabids: \"buyers[0].brokerage\": {reason}\n" }
   })
 }
+
+test "a purchase shows its brokerage just if its buyer has a rate, even 0" with scenarios {
+  (rate, headings, cells, fields) = each(
+    ("0.5", "Brokerage      Cost", "    20.00  4,020.00", `"brokerage":20.00,"cost":4020.00`),
+    ("0", "Brokerage      Cost", "     0.00  4,000.00", `"brokerage":0.00,"cost":4000.00`),
+    ("100", "Brokerage      Cost", " 4,000.00  8,000.00", `"brokerage":4000.00,"cost":8000.00`),
+    ("null", "    Cost", "4,000.00", `"cost":4000.00`),
+  )
+  with_tool(() => {
+    expect run_command("-", input: sale_at(rate)).stdout.lines()[1..3] == [
+      "Lot  Garden    Grade  Sacks  $/kg  {headings}  Buyer  Instruction",
+      "  1  Kangaita  PF1       40  2.00  {cells}  A      A",
+    ]
+    expect run_command("--json -", input: sale_at(rate)).stdout
+      .contains(`[{"buyer":"A","instruction":"A","sacks":40,` + fields + `}]`)
+  })
+}
+
+test "a buyer who has a rate and buys nothing doesn't add the column" with scenarios {
+  input = example_with(`"buyers": [`, `"buyers": [{"name": "Idle", "brokerage": 1}, `)
+  with_tool(() => {
+    expect run_command("-", input: input) == CommandResult { stdout: example_report.utf8_lossy() }
+  })
+}

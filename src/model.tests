@@ -2,7 +2,9 @@
 // up the receipts afresh for each question. It uses the real types, but none of the real rules.
 import random
 import ./results { Purchase, Results, Sold, Unsold }
-import ./sale { Buyer, GardenLimit, Instruction, Lot, LotPrice, Name, Papers, Price, Sale, Usd }
+import ./sale {
+  Buyer, GardenLimit, Instruction, Lot, LotPrice, Name, Papers, Price, Rate, Sale, Usd,
+}
 
 const highest_cents = 12
 
@@ -24,6 +26,23 @@ fn top_cents(order: Instruction, lot: Lot) -> Int {
   }
 
   price.units
+}
+
+fn Auctioneer.buyer_of(self, order: Instruction) -> Buyer {
+  @papers.buyers.first_where(each => each.name == order.buyer) else panic("no such buyer")
+}
+
+// Writes the receipt for one purchase, at this many cents a kilo.
+fn Auctioneer.bill(self, order: Instruction, lot: Lot, sacks: Int, cents: Int) -> Purchase {
+  tea = sacks * lot.kg_per_sack * cents
+  receipt = Purchase { buyer: order.buyer, instruction: order.id, sacks, cost: Usd.units(tea) }
+  rate = @buyer_of(order).brokerage else return receipt
+
+  // The rate is in hundredths of a percent, so these are ten-thousandths of a cent.
+  exact = tea * rate.units
+  var fee = exact / 10_000
+  if exact % 10_000 * 2 >= 10_000 { fee += 1 }
+  Purchase { ..receipt, brokerage: Usd.units(fee), cost: Usd.units(tea + fee) }
 }
 
 // What one lot has taken of an instruction, whether it was bought or is only waited for.
@@ -63,7 +82,7 @@ fn Auctioneer.set_aside(self, order: Instruction, offered: Lot) -> List<Slip> {
       while sacks < lot.sacks and still_wants(order, slips, lot, sacks + 1) { sacks += 1 }
 
       rest = order.budget.units - slips.sum(slip => slip.cents)
-      cents = min(sacks * lot.kg_per_sack * top_cents(order, lot), rest)
+      cents = min(@bill(order, lot, sacks, top_cents(order, lot)).cost.units, rest)
       if sacks > 0 { kept.push(Slip { garden: lot.garden, sacks, cents }) }
     }
 
@@ -87,8 +106,8 @@ fn Auctioneer.would_take(self, order: Instruction, lot: Lot, sacks: Int, cents: 
     if other.id == order.id { own = slips }
   }
 
-  buyer = @papers.buyers.first_where(each => each.name == order.buyer) else panic("no such buyer")
-  cost = sacks * lot.kg_per_sack * cents
+  buyer = @buyer_of(order)
+  cost = @bill(order, lot, sacks, cents).cost.units
   if buyer.spending_limit is some(limit) and firms.sum(slip => slip.cents) + cost > limit.units {
     return false
   }
@@ -140,13 +159,7 @@ fn Auctioneer.offer(edit self, lot: Lot) {
     var cents = lot.reserve.units
     while cents < bid and rooms.any(room => not @takers(room, lot, cents).is_empty()) { cents += 1 }
 
-    purchases = winners.map(hand => Purchase {
-      buyer: hand.order.buyer,
-      instruction: hand.order.id,
-      sacks: hand.sacks,
-      cost: Usd.units(hand.sacks * lot.kg_per_sack * cents),
-    })
-
+    purchases = winners.map(hand => @bill(hand.order, lot, hand.sacks, cents))
     return @sold.push(Sold { lot, price: Usd.units(cents), purchases })
   }
 
@@ -242,6 +255,21 @@ fn tasted_papers(seed: u64) -> Papers {
   papers
 }
 
+// Most buyers get a rate. The round ones often land on half a cent.
+fn with_rates(take papers: Papers, seed: u64) -> Papers {
+  var rng = random.new(seed +% 1)
+  round: List<Rate?> = [none, none, 0, 10, 12.5, 25, 50, 100]
+  for edit buyer in papers.buyers {
+    buyer.brokerage = if rng.below(3) == 0 {
+      Rate.units(rng.below(10_001))
+    } else {
+      round[rng.below(round.size)]
+    }
+  }
+
+  papers
+}
+
 // Returns the results, once they've matched the auctioneer's.
 fn compare(papers: Papers) -> Results {
   var model = Auctioneer { papers }
@@ -277,4 +305,24 @@ test "a fixed run of sales matches too, and has plenty of split lots" {
   }
 
   expect two_ways >= 100 and more_ways >= 20
+}
+
+test "any sale matches with brokerage" (seed: u64, is_tasted: Bool) {
+  _ = compare(with_rates(if is_tasted { tasted_papers(seed) } else { random_papers(seed) }, seed))
+}
+
+test "a fixed run of sales with brokerage matches too, and the rates often change a price" {
+  var changed = 0, mixed = 0
+  for number in 0..1000 {
+    seed = u64(number)
+    papers = if number % 2 == 0 { tasted_papers(seed) } else { random_papers(seed) }
+    sold = compare(with_rates(papers, seed)).sold
+    without = Results.of(Sale.new(papers)).sold
+    if sold.map(each => each.price) != without.map(each => each.price) { changed += 1 }
+    mixed += sold.count(each => {
+      0 < each.purchases.count(purchase => purchase.brokerage is none) < each.purchases.size
+    })
+  }
+
+  expect changed >= 100 and mixed >= 20
 }

@@ -1,10 +1,11 @@
 #!/usr/bin/env python3
-"""Runs two sales of 10,000 lots through the built program, and audits what it prints."""
+"""Runs three sales of 10,000 lots through the built program, and audits what it prints."""
 import json
 import os
 import random
 import subprocess
 from collections import Counter, defaultdict
+from decimal import ROUND_HALF_UP, Decimal
 
 rng = random.Random(1)
 grades = ["BP1", "PF1", "PD", "D1"]
@@ -37,6 +38,10 @@ def price_limit(order, lot):
     return (for_lot + for_garden + [order])[0]["max_price"]
 
 
+def brokerage(tea, rate):
+    return int((tea * Decimal(str(rate)) / 100).quantize(1, ROUND_HALF_UP))
+
+
 def tasted(order):
     """The same order, with a few entries in each of its lists of prices, caps and first choices."""
     liked = order["gardens"] or rng.sample(gardens, 3)
@@ -48,10 +53,11 @@ def tasted(order):
                        for garden in liked])
 
 
-def audit(orders, splits):
+def audit(buyers, orders, splits):
     sale = json.dumps(dict(lots=lots, buyers=buyers, instructions=list(orders.values()), splits=splits))
     results = json.loads(subprocess.check_output([os.environ["PROGRAM"], "--json", "-"], input=sale.encode()))
 
+    rates = {buyer["name"]: buyer["brokerage"] for buyer in buyers if "brokerage" in buyer}
     bought, spent, buyer_spent, from_garden = Counter(), Counter(), Counter(), Counter()
     for sold in results["sold"]:
         lot, price, purchases = lots[sold["lot"]["number"] - 1], sold["price"], sold["purchases"]
@@ -61,7 +67,11 @@ def audit(orders, splits):
             assert purchase["buyer"] == order["buyer"] and lot["grade"] == order["grade"]
             assert lot["reserve"] <= price <= price_limit(order, lot)
             assert len(purchases) == 1 or sacks % 20 == 0
-            assert cost == sacks * lot["kg_per_sack"] * cents(price)
+            tea = sacks * lot["kg_per_sack"] * cents(price)
+            if order["buyer"] in rates:
+                assert cents(purchase["brokerage"]) == brokerage(tea, rates[order["buyer"]]) == cost - tea
+            else:
+                assert "brokerage" not in purchase and cost == tea
             bought[order["id"]] += sacks
             from_garden[order["id"], lot["garden"]] += sacks
             spent[order["id"]] += cost
@@ -82,10 +92,14 @@ def audit(orders, splits):
     assert sum(len(sold["purchases"]) > 1 for sold in results["sold"]) > 100
 
 
-audit(orders, splits)
+audit(buyers, orders, splits)
 
 numbers_of = defaultdict(list)
 for lot in lots:
     numbers_of[lot["garden"], lot["grade"]].append(lot["number"])
-audit({name: tasted(orders[name]) for name in list(orders)[:5_000]},
-      [[f"order {n + step}" for step in (0, 4, 8)] for n in range(0, 4_990, 5)])
+tasted_orders = {name: tasted(orders[name]) for name in list(orders)[:5_000]}
+tasted_splits = [[f"order {n + step}" for step in (0, 4, 8)] for n in range(0, 4_990, 5)]
+audit(buyers, tasted_orders, tasted_splits)
+
+charged = [dict(buyer, brokerage=rng.randint(0, 500) / 100) if n % 5 else buyer for n, buyer in enumerate(buyers)]
+audit(charged, tasted_orders, tasted_splits)

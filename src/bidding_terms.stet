@@ -2,6 +2,12 @@
 part of bidding
 
 pub spec fn Bidder.can_buy(self, lot: Lot, sacks: Int, cents: Int) -> Bool {
+  // More tea never costs less, so the money comes down to a limit on the tea.
+  claim result
+    == (sacks <= @sacks
+      and cents <= @max_price.units
+      and sacks * lot.kg_per_sack * cents <= tea_within(@money, @rate).units)
+
   sacks <= @sacks
     and cents <= @max_price.units
     and cents_with_brokerage(sacks * lot.kg_per_sack * cents, @rate) <= @money.units

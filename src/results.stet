@@ -95,6 +95,8 @@ pub fn Results.of(sale: Sale) -> Results {
 }
 
 fn purchase(sale: Sale, share: Share) -> Purchase {
+  proved require share.instruction < sale.instructions.size
+
   instruction = sale.instructions[share.instruction]
   has_rate = sale.buyers[sale.buyer_of[share.instruction]].brokerage is not none
   Purchase {

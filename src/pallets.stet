@@ -24,6 +24,8 @@ pub fn deal(pallets: Amount, room: [Amount]) -> List<Amount> {
     spec left_before = left
     for at in 0..room.size {
       invariant dealt.size == room.size and dealt.sum() + left == pallets
+
+      // Nobody is over their room, and those whose turn hasn't come are as they were.
       invariant every other, count in dealt { count <= room[other] }
       invariant every later in at..room.size { dealt[later] == before[later] }
 

@@ -45,11 +45,20 @@ A sale is one JSON object, as in [examples/sale.json](examples/sale.json). Money
 | List | Each entry has | And may have |
 |-|-|-|
 | `lots` | `number`, `garden`, `grade`, `sacks`, `kg_per_sack`, `reserve` | `sacks_per_pallet`, which is otherwise 20 |
-| `buyers` | `name` | `spending_limit`, over all their instructions |
+| `buyers` | `name` | `spending_limit`, over all their instructions, and `brokerage` |
 | `instructions`, in order of arrival | `id`, `buyer`, `grade`, `sacks`, `max_price`, `budget` | `gardens` and `lots`, to buy only from those, `max_lots`, and the three lists below |
 | `splits`, which may be left out | a list of two or more instruction ids, from different buyers and for one grade | |
 
 For "lot 101 or 102, but not both", write `"lots": [101, 102], "max_lots": 1`.
+
+## Brokerage
+A buyer's `brokerage` is a percentage from 0 to 100, with at most two decimals.
+
+    {"name": "Baraka Teas", "brokerage": 0.5}
+
+Each purchase is charged that percentage of its weight times its price, to the nearest cent, with half a cent going up. Its cost is the tea and the brokerage together, while every price for a kilo is for the tea alone. Budgets and spending limits have to cover the whole cost, so a buyer who's short of money bids less: at 0.5%, $4,000 stretches to $1.99 for 2,000 kg.
+
+If the buyer has a rate, even 0, the purchase also gives the amount as `brokerage`. When any purchase does, the table of sold lots has a "Brokerage" column before "Cost".
 
 ## Valuing each tea, and waiting for the best
 An instruction may have any of these. None widens what it asks for, and an empty list is the same as none.
@@ -60,7 +69,7 @@ An instruction may have any of these. None widens what it asks for, and an empty
 
 Its price limit for a lot is that lot's `max_price`, or else its garden's, or else its own. A garden has `max_price`, `max_sacks` or both, and `max_sacks` caps what the instruction gets from it over the whole sale.
 
-Before each lot, an instruction sets aside the sacks, lots and money for its first choices that are listed later, as if it bought each in turn at its price limit. It bids only with the rest, and what all of a buyer's instructions set aside also comes off the buyer's spending limit. But on one of its own first choices, it bids as if nobody had set anything aside. It waits even for a lot that it can't win, so waiting may leave it unfilled.
+Before each lot, an instruction sets aside the sacks, lots and money for its first choices that are listed later, as if it bought each in turn at its price limit, brokerage included. It bids only with the rest, and what all of a buyer's instructions set aside also comes off the buyer's spending limit. But on one of its own first choices, it bids as if nobody had set anything aside. It waits even for a lot that it can't win, so waiting may leave it unfilled.
 
 ## Using the library
 Add it to your project with `stet add DIR tea/teabids`, where DIR is this folder. `Sale.new` or `Sale.from_json` checks the papers, and `Results.of` runs the auction. `teabids.warnings_of(sale)` returns a `Warning` for each grade or garden that an instruction names and no lot has, and prints nothing. [teabids.stet](teabids.stet) lists all that you can import.
@@ -81,9 +90,9 @@ Proved of the papers (`Sale.new`):
 - They're refused exactly when they disagree: a repeated lot number, buyer or id, two spellings of a name, an unlisted buyer, a named lot that's missing or unsuitable, a garden or lot twice in one of the three lists above, a garden's entry that has no limit or that `gardens` leaves out, or a split that isn't of different buyers' instructions for one grade.
 - Otherwise the sale has just the lots, buyers and instructions that were written, and each split has the instructions whose ids it names, all in the same order.
 
-Proved of each lot in a whole sale (`auction.run`), where each instruction that asks for the lot bids with all that its papers and the earlier lots leave it, less what's set aside unless the lot is its own first choice:
+Proved of each lot in a whole sale (`auction.run`), where each instruction that asks for the lot bids with all that its papers and the earlier lots leave it, less what's set aside unless the lot is its own first choice, and has to cover its brokerage from that:
 - An instruction never uses sacks, lots or money that are set aside, except on one of its own first choices.
-- If an instruction's own limits would let it buy all of its next first choice at its price limit, they still do after it wins a lot that isn't one of its first choices.
+- If an instruction's own limits would let it buy all of its next first choice at its price limit, brokerage included, they still do after it wins a lot that isn't one of its first choices.
 - The lot sells exactly when someone, alone or in a split, can take it at the reserve. Otherwise its best bid is the highest that anyone could make, or none if nobody could bid a cent.
 - The highest bid wins. In a tie, a single instruction beats a split, and otherwise the first listed wins.
 - A cent less would miss the reserve or fail to beat the next valid bid, and that bid is beaten unless there's a tie.
@@ -93,8 +102,9 @@ Proved of each lot in a whole sale (`auction.run`), where each instruction that 
 Proved of the results (`Results.of`), by the names and numbers in them:
 - Each lot is listed once, as sold or unsold, with the buyers, sacks, price or best bid that the auction gave it. Both lists are in the catalog's order.
 - No lot sells below its reserve, and nobody gets a grade, garden or lot that their instruction didn't ask for.
-- Nobody exceeds an instruction's price limit for a lot, its cap on a garden, its sacks, lots or budget, or a buyer's spending limit.
-- A sold lot's sacks add up exactly, and each share costs its weight times the price. A lot is only divided in whole pallets, among instructions that one of the papers' splits names.
+- Nobody exceeds an instruction's price limit for a lot, its cap on a garden, its sacks, lots or budget, or a buyer's spending limit. What they spend includes the brokerage.
+- Each purchase costs exactly its weight times the price, plus its brokerage. That's its own buyer's rate on that tea, to the nearest cent, with half a cent going up. It's given just if the buyer has a rate, and otherwise the cost is the tea alone.
+- A sold lot's sacks add up exactly. A lot is only divided in whole pallets, among instructions that one of the papers' splits names.
 - The unfilled list is exactly the instructions that got fewer sacks than they asked for, in order, with what each bought and what's left of its budget.
 - Working them out always ends, and never overflows or panics, however large the numbers. That doesn't cover running out of memory.
 
@@ -107,6 +117,7 @@ The proofs stop at text. These are only tested:
 - Which spellings count as one name, which the code and the claim both leave to `spelling.key`, and which mistake a refusal names.
 - How the tables and the JSON are laid out, the order of a split lot's rows, reading the options, and which exit code a failure gets.
 - That the command writes the warnings, and their wording.
-- Speed. A script audits a sale of 10,000 lots, 10,000 instructions and 1,000 splits, and another whose 5,000 instructions have three entries in each of the three lists. Each runs in a few seconds. The time grows with the lots times the instructions and the length of their lists, and a divided lot counts once for each of its winners.
+- That a sale with no rates prints just what it did before there was brokerage.
+- Speed. A script audits a sale of 10,000 lots, 10,000 instructions and 1,000 splits, and another whose 5,000 instructions have three entries in each of the three lists, with and without brokerage. Each runs in a few seconds. The time grows with the lots times the instructions and the length of their lists, and a divided lot counts once for each of its winners.
 
 A claim could misstate a rule, so whole sales are also tested by examples, and against a slow model that shares no rule with the code or the claims. The terms that the claims use are mostly in the src/*_terms.stet files.

@@ -87,35 +87,43 @@ fn main() {
 
 ## What's proved, and what's tested
 Proved of the papers (`Sale.new`):
-- They're refused exactly when they disagree: a repeated lot number, buyer or id, two spellings of a name, an unlisted buyer, a named lot that's missing or unsuitable, a garden or lot twice in one of the three lists above, a garden's entry that has no limit or that `gardens` leaves out, or a split that isn't of different buyers' instructions for one grade.
+- They're refused exactly when they have one of these mistakes:
+  - two lots with one number, two buyers with one name, or two instructions with one id
+  - two spellings of a name
+  - an instruction from an unlisted buyer, or one that names a lot that's missing or that it doesn't ask for
+  - a garden or lot twice in `garden_limits`, `lot_prices` or `first_choices`, though `gardens` and `lots` may have repeats
+  - an entry in `garden_limits` that has no limit, or whose garden `gardens` leaves out
+  - a split that isn't of different buyers' instructions for one grade
 - Otherwise the sale has just the lots, buyers and instructions that were written, and each split has the instructions whose ids it names, all in the same order.
 
-Proved of each lot in a whole sale (`auction.run`), where each instruction that asks for the lot bids with all that its papers and the earlier lots leave it, less what's set aside unless the lot is its own first choice, and has to cover its brokerage from that:
+Proved of each lot in a whole sale (`auction.run`):
+- Each instruction that asks for the lot bids with all that it has left and is free to use. That has to cover its brokerage too.
 - An instruction never uses sacks, lots or money that are set aside, except on one of its own first choices.
-- If an instruction's own limits would let it buy all of its next first choice at its price limit, brokerage included, they still do after it wins a lot that isn't one of its first choices.
+- If an instruction has the sacks, lots and budget to buy all of its next first choice at its price limit, it still has them after it wins a lot that isn't one of its first choices. That doesn't cover the buyer's spending limit, which their other instructions may use up on their own first choices.
 - The lot sells exactly when someone, alone or in a split, can take it at the reserve. Otherwise its best bid is the highest that anyone could make, or none if nobody could bid a cent.
 - The highest bid wins. In a tie, a single instruction beats a split, and otherwise the first listed wins.
-- A cent less would miss the reserve or fail to beat the next valid bid, and that bid is beaten unless there's a tie.
+- The price beats the next valid bid, or equals it in a tie. A cent less would miss the reserve or fail to beat that bid.
 - A divided lot never sells for less than a single instruction bid for all of it.
-- A partner who could take another pallet at the split's bid has as many as any other, except that those named earlier may have one more.
+- Pallets are dealt evenly. A partner who could take another pallet at the split's bid has as many as any other, except that those named earlier may have one more.
 
 Proved of the results (`Results.of`), by the names and numbers in them:
 - Each lot is listed once, as sold or unsold, with the buyers, sacks, price or best bid that the auction gave it. Both lists are in the catalog's order.
 - No lot sells below its reserve, and nobody gets a grade, garden or lot that their instruction didn't ask for.
 - Nobody exceeds an instruction's price limit for a lot, its cap on a garden, its sacks, lots or budget, or a buyer's spending limit. What they spend includes the brokerage.
-- Each purchase costs exactly its weight times the price, plus its brokerage. That's its own buyer's rate on that tea, to the nearest cent, with half a cent going up. It's given just if the buyer has a rate, and otherwise the cost is the tea alone.
+- Each purchase costs exactly its weight times the price, plus its brokerage. The brokerage is its own buyer's rate on that tea, to the nearest cent, with half a cent going up. If the buyer has no rate, the purchase gives no brokerage and costs the tea alone.
 - A sold lot's sacks add up exactly. A lot is only divided in whole pallets, among instructions that one of the papers' splits names.
 - The unfilled list is exactly the instructions that got fewer sacks than they asked for, in order, with what each bought and what's left of its budget.
-- Working them out always ends, and never overflows or panics, however large the numbers. That doesn't cover running out of memory.
+- Working out the results always ends, and never overflows or panics, however large the numbers. That doesn't cover running out of memory.
 
 Proved of the warnings (`warnings.find`): they're exactly the grades and gardens that each instruction names and no lot has. They come in the order of the instructions, with the grade first, and then each garden once, where it's first named in `gardens` and then `garden_limits`.
 
-Proved of the command: once it has accepted its options, it exits with 0 only if the input that it read is a sale, and it has printed that sale's results, in the form that was asked for, and nothing else to standard output.
+Proved of the command: once it has accepted its options, it exits with 0 only if it read a valid sale and printed the tables or the JSON for that sale, whichever was asked for. Nothing else then goes to standard output.
 
 The proofs stop at text. These are only tested:
 - Reading the input, and turning its JSON into papers. Each value's range, such as a price of at least $0.01, is checked at run time as it's read.
-- Which spellings count as one name, which the code and the claim both leave to `spelling.key`, and which mistake a refusal names.
-- How the tables and the JSON are laid out, the order of a split lot's rows, reading the options, and which exit code a failure gets.
+- Which spellings count as one name (`spelling.key`). Any that it doesn't match, such as with a straight and a curly apostrophe, are different buyers or gardens in every rule above, so a limit on one doesn't cover the other.
+- That the tables and the JSON show all of the results, with each name and figure in its right place, and the order of a split lot's rows.
+- Reading the options, which mistake a refusal names, and which exit code a failure gets.
 - That the command writes the warnings, and their wording.
 - That a sale with no rates prints just what it did before there was brokerage.
 - Speed. A script audits a sale of 10,000 lots, 10,000 instructions and 1,000 splits, and another whose 5,000 instructions have three entries in each of the three lists, with and without brokerage. Each runs in a few seconds. The time grows with the lots times the instructions and the length of their lists, and a divided lot counts once for each of its winners.

@@ -297,3 +297,22 @@ test "a buyer who has a rate and buys nothing doesn't add the column" with scena
     expect run_command("-", input: input) == CommandResult { stdout: example_report.utf8_lossy() }
   })
 }
+
+test "two spellings that look the same are told apart by their places" with scenarios {
+  (fields, message) = each(
+    (
+      `"gardens": ["Milima", "The\u0301"]`,
+      "\"Th\u{e9}\" is also spelled \"The\u{301}\", "
+        + "at lots[0].garden and instructions[0].gardens[1]",
+    ),
+    (
+      `"garden_limits": [{"garden": "The\u0301", "max_sacks": 40}]`,
+      "instruction \"A\" spells garden \"Th\u{e9}\" as \"The\u{301}\", "
+        + "at lots[0].garden and instructions[0].garden_limits[0].garden",
+    ),
+  )
+  with_tool(() => {
+    expect run_command("-", input: tasted(fields, count: 1).replace("Kangaita", "Th\u{e9}"))
+      == CommandResult { exit_code: 1, stderr: "teabids: {message}\n" }
+  })
+}

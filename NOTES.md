@@ -36,6 +36,7 @@ None.
 - One mistake refuses the whole sale, since dropping a paper would change other people's prices. Mistakes include an unknown field, a repeated lot number, buyer or id, an unlisted buyer, and a named lot that's missing or of another grade or garden.
 - In `garden_limits`, `lot_prices` and `first_choices`, these are mistakes too: a garden or lot twice in one list, a garden that `gardens` leaves out, a lot that's missing or not asked for, and a garden with neither limit. The message gives the instruction's id, as it does for a second spelling in `garden_limits`. A bad value or an unknown field is given by its place, as in `instructions[0].lot_prices[1].max_price`.
 - Two spellings of one grade, garden, buyer or id are a mistake, if they differ only in case, outer spaces, the kind or number of spaces between words, characters that can't be seen, or how an accent is encoded. So is a name with only spaces and unseen characters.
+- A refusal for two spellings gives both, and then a place where each is written, in the same order. An instruction's `buyer` or a split's id has to match exactly, so a second spelling there is refused as an unlisted buyer or an unknown id, with no places.
 - Each grade or garden that an instruction names and no lot has gets a warning, which changes neither the results nor the exit code. Each name is judged by itself, so a garden that only has lots of other grades gets none. A refused sale gives only its refusal.
 - Warnings come in the order of the instructions, with the grade first, then `gardens` and then `garden_limits` as written. A garden that one instruction repeats is warned of once.
 - A purchase's brokerage is its buyer's rate, as a percentage of its weight times its price, to the nearest cent, with half a cent going up. Each purchase is rounded by itself, and each partner pays their own rate on their own share.

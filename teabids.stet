@@ -2,6 +2,7 @@
 // `Sale.from_json` checks the papers, `Results.of` runs the auction, and `tables` lays it out.
 pub module
 
+import ./src/places
 import ./src/report
 import ./src/results
 import ./src/sale
@@ -26,6 +27,7 @@ pub type LotPrice = sale.LotPrice
 pub type Split = sale.Split
 pub type Papers = sale.Papers
 pub type Mistake = sale.Mistake
+pub type Place = places.Place
 pub type Sale = sale.Sale
 
 // What comes out of it.

@@ -2,6 +2,7 @@
 part sale_terms
 
 import json { Json }
+import ./places { Place }
 import ./spelling
 
 pub type Usd = Decimal(2)
@@ -113,8 +114,8 @@ pub type Mistake =
   | repeated_garden_limit(instruction: Text, garden: Text)
   | unwanted_garden(instruction: Text, garden: Text)
   | empty_garden_limit(instruction: Text, garden: Text)
-  | respelled_garden(instruction: Text, first: Text, second: Text)
-  | two_spellings(first: Text, second: Text)
+  | respelled_garden(instruction: Text, first: Text, second: Text, places: (Place, Place))
+  | two_spellings(first: Text, second: Text, places: (Place, Place))
   | unknown_partner(id: Text)
   | same_buyer(first: Text, second: Text)
   | different_grades(first: Text, second: Text)
@@ -142,10 +143,11 @@ pub Mistake is Shown {
         "instruction \"{id}\" limits garden {spelling.quoted(garden)}, which it doesn't ask for"
       :empty_garden_limit(id, garden) =>
         "instruction \"{id}\" has no max_price or max_sacks for garden {spelling.quoted(garden)}"
-      :respelled_garden(id, first, second) =>
+      :respelled_garden(id, first, second, (here, there)) =>
         "instruction \"{id}\" spells garden {spelling.quoted(first)} as {spelling.quoted(second)}"
-      :two_spellings(first, second) =>
-        "{spelling.quoted(first)} is also spelled {spelling.quoted(second)}"
+          + ", at {here} and {there}"
+      :two_spellings(first, second, (here, there)) =>
+        "{spelling.quoted(first)} is also spelled {spelling.quoted(second)}, at {here} and {there}"
       :unknown_partner(id) => "a split names {spelling.quoted(id)}, which isn't an instruction"
       :same_buyer(first, second) =>
         "\"{first}\" and \"{second}\" can't split: they're from one buyer"
@@ -184,12 +186,16 @@ pub type Sale {
 pub fn Sale.new(papers: Papers) -> Sale fails Mistake {
   claim succeeds == is_in_order(papers)
   claim if succeeds { result.is_from(papers) }
+  claim if fails :two_spellings(first, second, both) { papers.has_spellings(first, second, both) }
+  claim if fails :respelled_garden(id, first, second, both) {
+    papers.has_spellings(first, second, both) and papers.is_limit_of(id, both.1)
+  }
 
   Papers { lots, buyers, instructions, .. } = papers
   check_repeats(papers)
-  check_spellings(buyers.map(buyer => buyer.name))
-  check_spellings(instructions.map(each => each.id))
-  check_spellings(lots.map(lot => lot.grade) + instructions.map(each => each.grade))
+  check_spellings(buyer_mentions(papers))
+  check_spellings(id_mentions(papers))
+  check_spellings(grade_mentions(papers))
   check_garden_spellings(papers)
   check_named_lots(lots, instructions)
   check_preferred_lots(lots, instructions)
@@ -212,6 +218,7 @@ pub fn Sale.from_json(source: [u8]) -> Sale fails Mistake | json.Error {
 }
 
 fn check_repeats(papers: Papers) fails Mistake {
+  claim never fails :two_spellings(_, _, _) | :respelled_garden(_, _, _, _)
   claim succeeds == has_no_repeats(papers.lots, papers.buyers, papers.instructions)
 
   var numbers = Set<Int>(), names = Set<Text>(), ids = Set<Text>()
@@ -241,15 +248,54 @@ fn check_repeats(papers: Papers) fails Mistake {
   }
 }
 
-fn garden_names(papers: Papers) -> List<Name> {
-  claim result == gardens_in(papers.lots, papers.instructions)
+// A name, and one place where it's written.
+data Mention { name: Name, place: Place }
 
-  var names: List<Name> = papers.lots.map(lot => lot.garden)
-  for instruction in papers.instructions {
-    if instruction.gardens is some(gardens) { names.extend(gardens) }
+fn mentions_of(names: [Name], place_of: pure fn(Size) -> Place) -> List<Mention> {
+  List.filled_by(names.size, at => Mention { name: names[at], place: place_of(at) })
+}
+
+fn buyer_mentions(papers: Papers) -> List<Mention> {
+  claim names_in(result) == papers.buyers.map(buyer => buyer.name) and papers.has_all(result)
+
+  mentions_of(papers.buyers.map(buyer => buyer.name), at => :buyer_name(at))
+}
+
+fn id_mentions(papers: Papers) -> List<Mention> {
+  claim names_in(result) == papers.instructions.map(each => each.id) and papers.has_all(result)
+
+  mentions_of(papers.instructions.map(each => each.id), at => :instruction_id(at))
+}
+
+fn grade_mentions(papers: Papers) -> List<Mention> {
+  claim names_in(result) == grades_in(papers.lots, papers.instructions) and papers.has_all(result)
+
+  mentions_of(papers.lots.map(lot => lot.grade), at => :lot_grade(at))
+    + mentions_of(papers.instructions.map(each => each.grade), at => :instruction_grade(at))
+}
+
+fn garden_mentions(papers: Papers) -> List<Mention> {
+  claim names_in(result) == gardens_in(papers.lots, papers.instructions) and papers.has_all(result)
+
+  var mentions = mentions_of(papers.lots.map(lot => lot.garden), at => :lot_garden(at))
+  for at, instruction in papers.instructions {
+    gardens = instruction.gardens else continue
+    mentions += mentions_of(gardens, entry => :wanted_garden(at, entry))
   }
 
-  names
+  mentions
+}
+
+fn limit_mentions(papers: Papers) -> List<Mention> {
+  claim names_in(result) == limited_gardens_in(papers.instructions) and papers.has_all(result)
+
+  var mentions = List<Mention>()
+  for at, instruction in papers.instructions {
+    gardens = instruction.garden_limits.map(limit => limit.garden)
+    mentions += mentions_of(gardens, entry => :limited_garden(at, entry))
+  }
+
+  mentions
 }
 
 // A second spelling in `garden_limits` is put down to its instruction, unless the catalog has it
@@ -258,14 +304,17 @@ fn check_garden_spellings(papers: Papers) fails Mistake {
   claim succeeds == have_one_spelling(
     gardens_in(papers.lots, papers.instructions) + limited_gardens_in(papers.instructions)
   )
+  claim if fails :two_spellings(first, second, both) { papers.has_spellings(first, second, both) }
+  claim if fails :respelled_garden(id, first, second, both) {
+    papers.has_spellings(first, second, both) and papers.is_limit_of(id, both.1)
+  }
 
-  limited = papers.instructions.flat_map(each => each.garden_limits.map(entry => entry.garden))
-  check_spellings(garden_names(papers) + limited) catch mistake {
-    if mistake is :two_spellings(first, second) and papers.lots.all(lot => lot.garden != second) {
-      for each in papers.instructions {
-        if each.garden_limits.any(entry => entry.garden == second) {
-          fail :respelled_garden(each.id, first, second)
-        }
+  check_spellings(garden_mentions(papers) + limit_mentions(papers)) catch mistake {
+    if mistake is :two_spellings(first, second, (here, _))
+        and papers.lots.all(lot => lot.garden != second) {
+      for at, each in papers.instructions {
+        entry = each.garden_limits.find_where(limit => limit.garden == second) else continue
+        fail :respelled_garden(each.id, first, second, (here, :limited_garden(at, entry)))
       }
     }
 
@@ -274,23 +323,35 @@ fn check_garden_spellings(papers: Papers) fails Mistake {
 }
 
 // Names are compared exactly, so an order for "pf1" would silently miss every lot of "PF1".
-fn check_spellings(names: [Name]) fails Mistake {
-  claim succeeds == have_one_spelling(names)
+fn check_spellings(mentions: [Mention]) fails Mistake {
+  claim succeeds == have_one_spelling(names_in(mentions))
+  claim if fails Mistake(mistake) {
+    mistake is :two_spellings(first, second, (here, there))
+      and are_two_spellings(first, second)
+      and mentions.any(each => each.name == first and each.place == here)
+      and mentions.any(each => each.name == second and each.place == there)
+  }
 
-  var spellings = Map<Text, Text>()
-  for at, name in names {
-    invariant every seen in names[..at] { spellings.get(spelling.key(seen)) == seen }
-    invariant every key, kept in spellings {
-      any seen in names[..at] { seen == kept and spelling.key(seen) == key }
+  var earliest = Map<Text, Mention>()
+  for at, mention in mentions {
+    invariant every seen in mentions[..at] {
+      earliest.get(spelling.key(seen.name))?.name == seen.name
     }
 
-    first = spellings.get_or_insert(spelling.key(name), name)
-    if first != name { fail :two_spellings(first, name) }
+    invariant every key, kept in earliest {
+      any seen in mentions[..at] { seen == kept and spelling.key(seen.name) == key }
+    }
+
+    first = earliest.get_or_insert(spelling.key(mention.name), mention)
+    if first.name != mention.name {
+      fail :two_spellings(first.name, mention.name, (first.place, mention.place))
+    }
   }
 }
 
 // A mistyped number would otherwise lose the buyer a bid, and nobody would know why.
 fn check_named_lots(lots: [Lot], instructions: [Instruction]) fails Mistake {
+  claim never fails :two_spellings(_, _, _) | :respelled_garden(_, _, _, _)
   claim if are_distinct(lots.map(lot => lot.number)) {
     succeeds == every each in instructions { each.names_only_suitable(lots) }
   }
@@ -306,6 +367,7 @@ fn check_named_lots(lots: [Lot], instructions: [Instruction]) fails Mistake {
 }
 
 fn check_preferred_lots(lots: [Lot], instructions: [Instruction]) fails Mistake {
+  claim never fails :two_spellings(_, _, _) | :respelled_garden(_, _, _, _)
   claim if are_distinct(lots.map(lot => lot.number)) {
     succeeds == every each in instructions { each.has_sound_lot_lists(lots) }
   }
@@ -328,6 +390,7 @@ fn check_preferred_lots(lots: [Lot], instructions: [Instruction]) fails Mistake 
 }
 
 fn check_garden_limits(instructions: [Instruction]) fails Mistake {
+  claim never fails :two_spellings(_, _, _) | :respelled_garden(_, _, _, _)
   claim succeeds == every each in instructions { each.has_sound_garden_limits() }
 
   for instruction in instructions {
@@ -360,6 +423,7 @@ fn find_repeat<T: Key + Copy + Owned>(items: [T]) -> T? {
 }
 
 fn find_buyers(buyers: [Buyer], instructions: [Instruction]) -> List<Size> fails Mistake {
+  claim never fails :two_spellings(_, _, _) | :respelled_garden(_, _, _, _)
   claim if succeeds {
     result.size == instructions.size and every at, buyer in result {
       buyer < buyers.size and buyers[buyer].name == instructions[at].buyer
@@ -379,6 +443,7 @@ fn find_buyers(buyers: [Buyer], instructions: [Instruction]) -> List<Size> fails
 }
 
 fn find_partners(instructions: [Instruction], ids: [Name]) -> List<Size> fails Mistake {
+  claim never fails :two_spellings(_, _, _) | :respelled_garden(_, _, _, _)
   claim if succeeds {
     are_positions_of(instructions, result, ids) and every j in 0..result.size {
       every i in 0..j {

@@ -27,35 +27,35 @@ test "nothing may be listed twice" {
 
 test "a grade, a garden or a buyer has one spelling" {
   grade = Instruction { ..order("A1", 3.00), grade: "pf1" }
-  expect Sale.new(papers([lot(1)], [grade])) fails :two_spellings("PF1", "pf1")
+  expect Sale.new(papers([lot(1)], [grade])) fails :two_spellings("PF1", "pf1", _)
 
   garden = Instruction { ..order("A1", 3.00), gardens: ["Kangaita "] }
-  expect Sale.new(papers([lot(1)], [garden])) fails :two_spellings("Kangaita", "Kangaita ")
+  expect Sale.new(papers([lot(1)], [garden])) fails :two_spellings("Kangaita", "Kangaita ", _)
 
   var twice = papers([], [])
   twice.buyers.push(Buyer { name: "b" })
-  expect Sale.new(twice) fails :two_spellings("B", "b")
+  expect Sale.new(twice) fails :two_spellings("B", "b", _)
 }
 
 test "an accent has one encoding, but a name without it is another name" {
   joined = Lot { ..lot(1), garden: "G\u{129}thongo" }
   apart = Lot { ..lot(2), garden: "Gi\u{303}thongo" }
-  expect Sale.new(papers([joined, apart], [])) fails :two_spellings(_, _)
+  expect Sale.new(papers([joined, apart], [])) fails :two_spellings(_, _, _)
   expect Sale.new(papers([joined, Lot { ..lot(2), garden: "Githongo" }], [])) succeeds
 }
 
 test "a difference that nobody can see doesn't make another grade or buyer" {
   pasted = Instruction { ..order("A1", 3.00), grade: "PF1\u{200e}" }
-  expect Sale.new(papers([lot(1)], [pasted])) fails :two_spellings("PF1", "PF1\u{200e}")
+  expect Sale.new(papers([lot(1)], [pasted])) fails :two_spellings("PF1", "PF1\u{200e}", _)
 
   var twice = papers([], [])
   twice.buyers = [Buyer { name: "Nile Packers" }, Buyer { name: "Nile\u{a0}Packers" }]
-  expect Sale.new(twice) fails :two_spellings("Nile Packers", "Nile\u{a0}Packers")
+  expect Sale.new(twice) fails :two_spellings("Nile Packers", "Nile\u{a0}Packers", _)
 }
 
 test "an instruction that's entered twice is refused, even with a stray space in its id" {
   twice = papers([lot(1), lot(2)], [order("A1", 3.00), order("A1 ", 3.00)])
-  expect Sale.new(twice) fails :two_spellings("A1", "A1 ")
+  expect Sale.new(twice) fails :two_spellings("A1", "A1 ", _)
 }
 
 test "a name with nothing to see is blank" {
@@ -106,7 +106,7 @@ test "no spacing or unseen character makes another name" (
 
   pasted = chars.map(char => "{char}").join("")
   both = papers_naming(places, "G\u{129}thongo Estate", pasted)
-  expect Sale.new(both) fails :two_spellings("G\u{129}thongo Estate", _)
+  expect Sale.new(both) fails :two_spellings("G\u{129}thongo Estate", _, _)
 }
 
 test "names that can be told apart are different names" {
@@ -252,25 +252,39 @@ test "a garden has one entry, and has to be one that the instruction asks for" {
     (["Milima"], :unwanted_garden("A", "Milima")),
     (["Kangaita", "Gitugi"], :unwanted_garden("A", "Gitugi")),
     (["Kangaita", "Kangaita"], :repeated_garden_limit("A", "Kangaita")),
-    (["kangaita"], :respelled_garden("A", "Kangaita", "kangaita")),
+    (
+      ["kangaita"],
+      :respelled_garden("A", "Kangaita", "kangaita", (:lot_garden(0), :limited_garden(0, 0))),
+    ),
   )
   choosy = Instruction { ..pricing("A", limited), gardens: ["Kangaita"] }
   expect refusal(papers([lot(1), milima(2)], [choosy])) == mistake
 }
 
 test "a limited garden has one spelling, even if no lot has it" {
-  mistake = Mistake.respelled_garden("B", "Gitugi", "gitugi")
-  expect refusal(papers([], [pricing("B", ["Gitugi", "gitugi"])])) == mistake
-  expect refusal(papers([], [pricing("A", ["Gitugi"]), pricing("B", ["gitugi"])])) == mistake
-
   later = Instruction { ..order("C", 3.00), gardens: ["Gitugi"] }
-  expect refusal(papers([], [pricing("B", ["gitugi"]), later])) == mistake
+  (orders, here, there): (List<Instruction>, Place, Place) = each(
+    ([pricing("B", ["Gitugi", "gitugi"])], :limited_garden(0, 0), :limited_garden(0, 1)),
+    (
+      [pricing("A", ["Gitugi"]), pricing("B", ["gitugi"])],
+      :limited_garden(0, 0),
+      :limited_garden(1, 0),
+    ),
+    ([pricing("B", ["gitugi"]), later], :wanted_garden(1, 0), :limited_garden(0, 0)),
+  )
+  expect refusal(papers([], orders)) == :respelled_garden("B", "Gitugi", "gitugi", (here, there))
+}
+
+test "the second place is in the instruction that's blamed, even if another has that spelling" {
+  orders = [Instruction { ..order("A", 3.00), gardens: ["kangaita"] }, pricing("B", ["kangaita"])]
+  expect refusal(papers([lot(1)], orders))
+    == :respelled_garden("B", "Kangaita", "kangaita", (:lot_garden(0), :limited_garden(1, 0)))
 }
 
 test "an instruction isn't blamed for the catalog's two spellings" {
   lots = [Lot { ..lot(1), garden: "kangaita" }, lot(2)]
   expect refusal(papers(lots, [pricing("A", ["Kangaita"])]))
-    == :two_spellings("kangaita", "Kangaita")
+    == :two_spellings("kangaita", "Kangaita", (:lot_garden(0), :lot_garden(1)))
 }
 
 test "a garden's entry needs a limit" {

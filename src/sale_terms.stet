@@ -60,13 +60,17 @@ spec fn is_in_order(papers: Papers) -> Bool {
   has_no_repeats(lots, buyers, instructions)
     and have_one_spelling(buyers.map(buyer => buyer.name))
     and have_one_spelling(instructions.map(each => each.id))
-    and have_one_spelling(lots.map(lot => lot.grade) + instructions.map(each => each.grade))
+    and have_one_spelling(grades_in(lots, instructions))
     and have_one_spelling(gardens_in(lots, instructions) + limited_gardens_in(instructions))
     and (every each in instructions { each.names_only_suitable(lots) })
     and (every each in instructions { each.has_sound_lot_lists(lots) })
     and (every each in instructions { each.has_sound_garden_limits() })
     and (every each in instructions { buyers.any(buyer => buyer.name == each.buyer) })
     and every ids in splits { can_split(instructions, ids) }
+}
+
+spec fn grades_in(lots: [Lot], instructions: [Instruction]) -> [Name] {
+  lots.map(lot => lot.grade) + instructions.map(each => each.grade)
 }
 
 spec fn gardens_in(lots: [Lot], instructions: [Instruction]) -> [Name] {
@@ -98,6 +102,39 @@ spec fn have_one_spelling(names: [Name]) -> Bool {
       first == second or spelling.key(first) != spelling.key(second)
     }
   }
+}
+
+spec fn are_two_spellings(first: Text, second: Text) -> Bool {
+  first != second and spelling.key(first) == spelling.key(second)
+}
+
+// What a clerk would find at this place, or none if the papers have no such place.
+spec fn Papers.name_at(self, place: Place) -> Name? {
+  match place {
+    :lot_garden(at) => @lots.get(at)?.garden
+    :lot_grade(at) => @lots.get(at)?.grade
+    :buyer_name(at) => @buyers.get(at)?.name
+    :instruction_id(at) => @instructions.get(at)?.id
+    :instruction_grade(at) => @instructions.get(at)?.grade
+    :wanted_garden(at, entry) => (try @instructions.get(at)).named_gardens().get(entry)
+    :limited_garden(at, entry) => (try @instructions.get(at)).garden_limits.get(entry)?.garden
+  }
+}
+
+spec fn Papers.has_all(self, mentions: [Mention]) -> Bool {
+  every mention in mentions { @name_at(mention.place) == mention.name }
+}
+
+spec fn names_in(mentions: [Mention]) -> [Name] { mentions.map(mention => mention.name) }
+
+// These are two spellings of one name, and each is written at its place.
+spec fn Papers.has_spellings(self, first: Text, second: Text, both: (Place, Place)) -> Bool {
+  are_two_spellings(first, second) and @name_at(both.0) == first and @name_at(both.1) == second
+}
+
+// Whether the place is in the `garden_limits` of the instruction with this id.
+spec fn Papers.is_limit_of(self, id: Text, place: Place) -> Bool {
+  place is :limited_garden(at, _) and @name_at(:instruction_id(at)) == id
 }
 
 spec fn Instruction.names_only_suitable(self, catalog: [Lot]) -> Bool {

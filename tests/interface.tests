@@ -2,7 +2,7 @@
 // goes into a sale or comes out of one.
 import json
 import teabids { Buyer, GardenLimit, Instruction, Lot, LotPrice, Mistake, Papers, Sale, Split }
-import teabids { Count, Gardens, LotNumbers, Money, Name, Price, Rate, Usd }
+import teabids { Count, Gardens, LotNumbers, Money, Name, Place, Price, Rate, Usd }
 import teabids { Purchase, Results, Sold, Unfilled, Unsold, Warning }
 
 fn lot(number: Count, reserve: Price) -> Lot {
@@ -45,6 +45,15 @@ test "a user can write papers, in Stet or in JSON, and read every part of the re
 test "a user can tell a mistake in the papers from unreadable JSON" {
   expect Sale.from_json(json.encode(papers(["A", "C"]))) fails Mistake.unknown_partner("C")
   expect Sale.from_json("[") fails json.Error { .. }
+}
+
+test "a user can get the places of two spellings as values, and as text" {
+  var written = papers(["A", "B"])
+  written.instructions[1].grade = "pf1"
+  places: (Place, Place) = (:lot_grade(0), :instruction_grade(1))
+  expect Sale.new(written) fails Mistake.two_spellings("PF1", "pf1", places)
+  expect "{Mistake.two_spellings("PF1", "pf1", places)}"
+    == `"PF1" is also spelled "pf1", at lots[0].grade and instructions[1].grade`
 }
 
 test "a user can get the warnings as values, and as text" {

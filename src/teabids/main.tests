@@ -65,8 +65,16 @@ test "each kind of mistake says which papers to mend" with scenarios {
       `"Gitugi"], "lots": [103]`,
       `instruction "baraka-1" names lot 103, which is of another grade or garden`,
     ),
-    ("Kapchorua", "MILIMA", `"Milima" is also spelled "MILIMA"`),
-    ("Kapchorua", `Milima\u200e`, `"Milima" is also spelled "Milima<U+200E>"`),
+    (
+      "Kapchorua",
+      "MILIMA",
+      `"Milima" is also spelled "MILIMA", at lots[2].garden and lots[3].garden`,
+    ),
+    (
+      "Kapchorua",
+      `Milima\u200e`,
+      `"Milima" is also spelled "Milima<U+200E>", at lots[2].garden and lots[3].garden`,
+    ),
     (
       `"buyer": "Pwani Blends"`,
       `"buyer": "Pwani\u00a0Blends"`,
@@ -173,7 +181,8 @@ test "a mistake in the prices, caps or first choices identifies its instruction"
     ),
     (
       `"garden_limits": [{"garden": "kangaita", "max_price": 3}]`,
-      `spells garden "Kangaita" as "kangaita"`,
+      `spells garden "Kangaita" as "kangaita", `
+        + "at lots[0].garden and instructions[0].garden_limits[0].garden",
     ),
   )
   with_tool(() => {

@@ -1,5 +1,7 @@
 // These tests run the real main on a simulated machine.
+import teabids { Instruction, Lot, Name }
 import server/scenarios { CommandResult, run_command }
+import ../samples { lot, order, papers }
 
 const example: [u8] = embed "../../examples/sale.json"
 const example_report: [u8] = embed "../../examples/sale.out"
@@ -323,5 +325,39 @@ test "two spellings that look the same are told apart by their places" with scen
   with_tool(() => {
     expect run_command("-", input: tasted(fields, count: 1).replace("Kangaita", "Th\u{e9}"))
       == CommandResult { exit_code: 1, stderr: "teabids: {message}\n" }
+  })
+}
+
+// A wants both lots, which are from these gardens.
+fn sale_from(first: Name, second: Name) -> Text {
+  lots = [Lot { ..lot(1), garden: first }, Lot { ..lot(2), garden: second }]
+  json.encode(papers(lots, [order("A", 3.00, 80, 20_000)]))
+}
+
+test "a garden that only looks like another refuses the sale" with scenarios {
+  (first, second): (Name, Name) = each(
+    ("Kap-Set", "Kap\u{2011}Set"),
+    ("Chang'ana", "CHANG\u{2019}ANA"),
+    ("Kap", "\u{ff2b}\u{ff41}\u{ff50}"),
+    ("Kap Set", "Kap\u{2800}Set"),
+  )
+  message = "\"{first}\" is also spelled \"{second}\", at lots[0].garden and lots[1].garden"
+  with_tool(() => {
+    expect run_command("-", input: sale_from(first, second))
+      == CommandResult { exit_code: 1, stderr: "teabids: {message}\n" }
+  })
+}
+
+test "other gardens are sold, and printed as they were written" with scenarios {
+  (first, second): (Name, Name) =
+    each(("Kangaita", "Kangiata"), ("Kap-Set", "Kap Set"), ("Chang\u{2019}ana", "Chang\u{2019}ana"))
+  results = Results.of(Sale.from_json(sale_from(first, second)))
+  expect results.sold.map(sold => "{sold.lot.garden} {sold.price}")
+    == ["{first} 2.00", "{second} 2.00"]
+
+  stdout = teabids.tables(results)
+  expect stdout.contains("1  {first}") and stdout.contains("2  {second}")
+  with_tool(() => {
+    expect run_command("-", input: sale_from(first, second)) == CommandResult { stdout }
   })
 }

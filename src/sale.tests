@@ -114,6 +114,69 @@ test "names that can be told apart are different names" {
   expect Sale.new(papers_naming(each(Places.all), "Githongo Estate", other)) succeeds
 }
 
+// Each row has ways to write one thing, and no two rows are for the same thing.
+const ways_to_write: List<List<Text>> = [
+  ["'", "`", "\u{b4}", "\u{2bc}", "\u{2018}", "\u{2019}", "\u{ff07}", "\u{ff40}", "\u{1ffd}"],
+  [
+    "-",
+    "\u{2010}",
+    "\u{2011}",
+    "\u{2012}",
+    "\u{2013}",
+    "\u{2014}",
+    "\u{2015}",
+    "\u{2212}",
+    "\u{ff0d}",
+  ],
+  [" ", "\u{a0}", "\u{2800}", " \u{2800}", "\u{2800}\u{200b}\u{2800}"],
+  ["'n", "\u{2019}N", "\u{149}"],
+  ["e", "E", "\u{ff45}", "\u{ff25}\u{200e}"],
+  ["\u{e9}", "E\u{301}", "\u{ff45}\u{301}", "\u{ff25}\u{200d}\u{301}"],
+  ["1", "\u{ff11}"],
+  // These only resemble something above, and aren't guessed at.
+  ["\u{201b}"],
+  ["\u{2032}"],
+  ["\u{2043}"],
+  ["\u{fe63}"],
+  ["--"],
+  ["\u{2801}"],
+  ["\u{435}"],
+  ["\u{b9}"],
+]
+
+test "no mix of the ways to write a name makes another name" (
+  places: Places,
+  picks: List<(u8, u8, u8)>,
+) {
+  var first = "X", second = "x"
+  for (row, one, other) in picks {
+    ways = ways_to_write[Int(row) % ways_to_write.size]
+    first.add(ways[Int(one) % ways.size])
+    second.add(ways[Int(other) % ways.size])
+  }
+
+  expect Sale.new(papers_naming(places, first, second)) fails :two_spellings(first, second, _)
+}
+
+test "two names are spellings of one just if they write the same thing" {
+  for row in ways_to_write {
+    for one in row {
+      for other in ways_to_write.flat_map(ways => ways).filter(way => way != one) {
+        both = papers_naming(:lot_gardens, "x{one}x", "x{other}x")
+        expect (refusal(both) is not none) == row.has(other)
+      }
+    }
+  }
+}
+
+test "each full-width character is a spelling of its ordinary one" {
+  for offset in 0..=0xff5e - 0xff01 {
+    ordinary = try Char.of(u32(0x21 + offset))
+    wide = try Char.of(u32(0xff01 + offset))
+    expect Sale.new(papers_naming(:order_ids, "{ordinary}", "{wide}")) fails :two_spellings(_, _, _)
+  }
+}
+
 // Each name in these papers is its own place in their JSON, such as "lots[1].garden".
 fn signposted_papers() -> Papers {
   lots = List.filled_by(2, at => Lot {

@@ -1,7 +1,7 @@
 # Notes
 
 ## Open questions
-None.
+- Should a name that has nothing but U+2800 be refused as blank? That character only counts as a space in comparing spellings, so such a name is accepted, and messages print it as it's written.
 
 ## Rules that must always hold
 1. No lot sells below its reserve.
@@ -35,7 +35,7 @@ None.
 - `garden_limits`, `lot_prices` and `first_choices` never widen what an instruction asks for, and a first choice wins no tie. Like `splits`, each may be empty or left out, but not null.
 - One mistake refuses the whole sale, since dropping a paper would change other people's prices. Mistakes include an unknown field, a repeated lot number, buyer or id, an unlisted buyer, and a named lot that's missing or of another grade or garden.
 - In `garden_limits`, `lot_prices` and `first_choices`, these are mistakes too: a garden or lot twice in one list, a garden that `gardens` leaves out, a lot that's missing or not asked for, and a garden with neither limit. The message gives the instruction's id, as it does for a second spelling in `garden_limits`. A bad value or an unknown field is given by its place, as in `instructions[0].lot_prices[1].max_price`.
-- Two spellings of one grade, garden, buyer or id are a mistake, if they differ only in case, outer spaces, the kind or number of spaces between words, characters that can't be seen, or how an accent is encoded. So is a name with only spaces and unseen characters.
+- Two spellings of one grade, garden, buyer or id are a mistake, if they differ only in case, outer spaces, the kind or number of spaces between words, characters that can't be seen, how an accent is encoded, or the look-alikes that README.md lists. So is a name with only spaces and unseen characters.
 - A refusal for two spellings gives both, and then a place where each is written, in the same order. An instruction's `buyer` or a split's id has to match exactly, so a second spelling there is refused as an unlisted buyer or an unknown id, with no places.
 - Each grade or garden that an instruction names and no lot has gets a warning, which changes neither the results nor the exit code. Each name is judged by itself, so a garden that only has lots of other grades gets none. A refused sale gives only its refusal.
 - Warnings come in the order of the instructions, with the grade first, then `gardens` and then `garden_limits` as written. A garden that one instruction repeats is warned of once.

@@ -51,6 +51,21 @@ A sale is one JSON object, as in [examples/sale.json](examples/sale.json). Money
 
 For "lot 101 or 102, but not both", write `"lots": [101, 102], "max_lots": 1`.
 
+Each grade, garden, buyer and id has to be spelled one way. A sale with two spellings of a name is refused, with a place where each is written, counting from 0.
+
+    teabids: "Kap-Set" is also spelled "KAP–SET", at lots[0].garden and instructions[2].gardens[1]
+
+Two spellings are of one name if they differ only in any mix of these:
+- case
+- how an accent is encoded
+- outer spaces, the kind or number of spaces between words, or the blank U+2800 for a space
+- characters that can't be seen
+- the kind of apostrophe: U+0027, U+0060, U+00B4, U+02BC, U+2018 or U+2019
+- the kind of hyphen or dash: U+002D, U+2010 to U+2015, or U+2212
+- a full-width character (U+FF01 to U+FF5E) for its ordinary one
+
+No other look-alike or typing slip is guessed at. "Kangaita" and "Kangiata" are different names, as are "Kap-Set" and "Kap Set", or names with a Latin and a Cyrillic K. A limit on one doesn't cover the other.
+
 ## Brokerage
 A buyer's `brokerage` is a percentage from 0 to 100, with at most two decimals.
 
@@ -121,7 +136,7 @@ Proved of the command: once it has accepted its options, it exits with 0 only if
 
 The proofs stop at text. These are only tested:
 - Reading the input, and turning its JSON into papers. Each value's range, such as a price of at least $0.01, is checked at run time as it's read.
-- Which spellings count as one name (`spelling.key`). Any that it doesn't match, such as with a straight and a curly apostrophe, are different buyers or gardens in every rule above, so a limit on one doesn't cover the other.
+- Which spellings count as one name (`spelling.key`). Any that it doesn't match are different names in every rule above.
 - That the tables and the JSON show all of the results, with each name and figure in its right place, and the order of a split lot's rows.
 - Reading the options, which mistake a refusal names, and which exit code a failure gets.
 - That the command writes the warnings, and their wording.

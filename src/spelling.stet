@@ -9,15 +9,38 @@ fn is_unseen(char: Char) -> Bool {
 
 pub fn is_visible(char: Char) -> Bool { not char.is_space() and not is_unseen(char) }
 
+const full_width_offset = 0xff01 - 0x21
+
+// The ordinary character that this one is written in place of, if it's a known look-alike.
+fn ordinary(char: Char) -> Char {
+  narrow = if char is '\u{ff01}'..='\u{ff5e}' {
+    Char(u8(Int(char) - full_width_offset))
+  } else {
+    char
+  }
+
+  match narrow {
+    '`' | '\u{b4}' | '\u{2bc}' | '\u{2018}' | '\u{2019}' => '\''
+    '\u{2010}'..='\u{2015}' | '\u{2212}' => '-'
+    '\u{2800}' => ' '
+    else => narrow
+  }
+}
+
 // Names with the same key are spellings of one name. On its own, `name_key` would tell them apart
-// by an unseen character, or by the kind of space between two words.
+// by an unseen character, a look-alike, or the kind of space between two words.
 pub fn key(name: Str) -> Text {
   var shown = ""
   for char in name.chars {
     if not is_unseen(char) { shown.push_char(char) }
   }
 
-  unicode.name_key(unicode.words(shown).join(" "))
+  // Folding comes first, since it can produce a look-alike. Accents are then set apart from their
+  // letters, as they always are from full-width ones.
+  var plain = ""
+  for char in unicode.nfd(unicode.name_key(shown)).chars { plain.push_char(ordinary(char)) }
+
+  unicode.words(plain).join(" ")
 }
 
 // Quotes a name for a message, with the code of each character that a reader would miss.

@@ -1,5 +1,5 @@
 // These tests run the real main on a simulated machine.
-import teabids { Instruction, Lot, Name }
+import teabids { Buyer, Instruction, Lot, Name, Papers }
 import server/scenarios { CommandResult, run_command }
 import ../samples { lot, order, papers }
 
@@ -360,4 +360,30 @@ test "other gardens are sold, and printed as they were written" with scenarios {
   with_tool(() => {
     expect run_command("-", input: sale_from(first, second)) == CommandResult { stdout }
   })
+}
+
+// Each of these buyers bids for the only lot.
+fn sale_between(names: [Name]) -> Text {
+  buyers = names.map(name => Buyer { name })
+  instructions = List.filled_by(names.size, at => Instruction {
+    ..order("A{at}", 3.00, 40, 20_000),
+    buyer: names[at],
+  })
+
+  json.encode(Papers { lots: [lot(1)], buyers, instructions })
+}
+
+test "a Turkish buyer who is also listed in capitals refuses the sale" with scenarios {
+  (first, second): (Name, Name) =
+    each(("Çiçek", "ÇİÇEK"), ("Işık", "IŞIK"), ("Kır", "Kir"), ("ipek", "I\u{307}PEK"))
+  message = "\"{first}\" is also spelled \"{second}\", at buyers[0].name and buyers[1].name"
+  with_tool(() => {
+    expect run_command("-", input: sale_between([first, second]))
+      == CommandResult { exit_code: 1, stderr: "teabids: {message}\n" }
+  })
+}
+
+test "buyers whose names differ in other accents are rivals" {
+  sold = Results.of(Sale.from_json(sale_between(["Çiçek", "Cicek"]))).sold[0]
+  expect sold.price == 3.00 and sold.purchases.map(each => each.buyer) == ["Çiçek"]
 }

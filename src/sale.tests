@@ -1,3 +1,4 @@
+import unicode
 import ./samples { lot, milima, order, papers }
 
 test "an instruction asks for its grade, from any of its gardens" {
@@ -133,6 +134,14 @@ const ways_to_write: List<List<Text>> = [
   ["e", "E", "\u{ff45}", "\u{ff25}\u{200e}"],
   ["\u{e9}", "E\u{301}", "\u{ff45}\u{301}", "\u{ff25}\u{200d}\u{301}"],
   ["1", "\u{ff11}"],
+  ["i", "I", "\u{131}", "\u{130}", "I\u{307}", "i\u{307}", "\u{ff29}\u{307}", "I\u{200d}\u{307}"],
+  ["\u{ed}", "\u{cd}", "\u{131}\u{301}", "\u{130}\u{301}"],
+  ["\u{1ecb}", "\u{131}\u{323}", "\u{130}\u{323}", "\u{1eca}\u{307}", "I\u{307}\u{323}"],
+  // A dot is an accent on any other letter, or on top of another accent.
+  ["\u{117}", "E\u{307}"],
+  ["ie", "\u{130}E"],
+  ["i\u{117}", "\u{131}e\u{307}"],
+  ["\u{ed}\u{307}"],
   // These only resemble something above, and aren't guessed at.
   ["\u{201b}"],
   ["\u{2032}"],
@@ -174,6 +183,17 @@ test "each full-width character is a spelling of its ordinary one" {
     ordinary = try Char.of(u32(0x21 + offset))
     wide = try Char.of(u32(0xff01 + offset))
     expect Sale.new(papers_naming(:order_ids, "{ordinary}", "{wide}")) fails :two_spellings(_, _, _)
+  }
+}
+
+test "every letter is a spelling of its capital and its small form, in any script" {
+  for code in 0..0x20000 {
+    letter = Char.of(u32(code)) else continue
+    if not (unicode.is_lower(letter) or unicode.is_upper(letter)) { continue }
+    key = spelling.key("{letter}")
+    expect spelling.key(unicode.upper("{letter}")) == key
+    expect spelling.key(unicode.lower("{letter}")) == key
+    expect spelling.key("{unicode.lower_char(letter)}") == key
   }
 }
 

@@ -56,8 +56,8 @@ Each grade, garden, buyer and id has to be spelled one way. A sale with two spel
     teabids: "Kap-Set" is also spelled "KAP–SET", at lots[0].garden and instructions[2].gardens[1]
 
 Two spellings are of one name if they differ only in any mix of these:
-- case
-- how an accent is encoded
+- case, where i, I, ı and İ all count as one letter
+- how an accent is encoded, though "Çiçek" and "Cicek" are different names
 - outer spaces, the kind or number of spaces between words, or the blank U+2800 for a space
 - characters that can't be seen
 - the kind of apostrophe: U+0027, U+0060, U+00B4, U+02BC, U+2018 or U+2019

@@ -10,6 +10,7 @@ fn is_unseen(char: Char) -> Bool {
 pub fn is_visible(char: Char) -> Bool { not char.is_space() and not is_unseen(char) }
 
 const full_width_offset = 0xff01 - 0x21
+const dot_above: Char = '\u{307}'
 
 // The ordinary character that this one is written in place of, if it's a known look-alike.
 fn ordinary(char: Char) -> Char {
@@ -23,12 +24,16 @@ fn ordinary(char: Char) -> Char {
     '`' | '\u{b4}' | '\u{2bc}' | '\u{2018}' | '\u{2019}' => '\''
     '\u{2010}'..='\u{2015}' | '\u{2212}' => '-'
     '\u{2800}' => ' '
+    '\u{131}' => 'i'  // The Turkish i with no dot.
     else => narrow
   }
 }
 
+// Whether it's a mark that NFD puts between a letter and a dot above it, as it does one below.
+fn goes_before_dot(char: Char) -> Bool { unicode.nfd("{dot_above}{char}") == "{char}{dot_above}" }
+
 // Names with the same key are spellings of one name. On its own, `name_key` would tell them apart
-// by an unseen character, a look-alike, or the kind of space between two words.
+// by an unseen character, a look-alike, a Turkish i, or the kind of space between two words.
 pub fn key(name: Str) -> Text {
   var shown = ""
   for char in name.chars {
@@ -37,8 +42,13 @@ pub fn key(name: Str) -> Text {
 
   // Folding comes first, since it can produce a look-alike. Accents are then set apart from their
   // letters, as they always are from full-width ones.
-  var plain = ""
-  for char in unicode.nfd(unicode.name_key(shown)).chars { plain.push_char(ordinary(char)) }
+  var plain = "", is_on_i = false
+  for folded in unicode.nfd(unicode.name_key(shown)).chars {
+    char = ordinary(folded)
+    if is_on_i and char == dot_above { continue }  // Folding leaves the dot of İ on its i.
+    is_on_i = char == 'i' or (is_on_i and goes_before_dot(char))
+    plain.push_char(char)
+  }
 
   unicode.words(plain).join(" ")
 }

@@ -359,3 +359,49 @@ test "a choice whose brokerage makes its cost too large to hold sets aside the w
   expect story(papers(lots, [patient])) == "2.00 A:40, 2.00 A:1"
   expect story(with_rate(papers(lots, [patient]), 0.01)) == "no bid, 2.00 A:1"
 }
+
+// A1 is for lot 1, which is the only BP1. A2 and A3 both wait for each of the other lots.
+fn both_waiting(limit: Money, numbers: [Count] = [2], sacks: Count = 40) -> Papers {
+  lots = [Lot { ..lot(1), grade: "BP1" }] + numbers.map(number => lot(number))
+  orders = [
+    Instruction { ..waiting("A1", []), grade: "BP1" },
+    waiting("A2", numbers, sacks),
+    waiting("A3", numbers, sacks),
+  ]
+  var written = papers(lots, orders)
+  written.buyers[0].spending_limit = limit
+  written
+}
+
+test "a lot that two instructions wait for comes off the spending limit once" {
+  expect story(both_waiting(12_000)) == "2.00 A1:40, 2.00 A2:40"
+  expect run(Sale.new(both_waiting(12_000))).balances.map(each => each.sacks) == [0, 0, 40]
+  expect story(both_waiting(10_000)) == "2.00 A1:40, 2.00 A2:40"
+  expect story(both_waiting(9999)) == "only 1.99, 2.00 A2:40"
+}
+
+test "it comes off at the highest price limit of those that wait for it, with brokerage" {
+  var written = with_rate(both_waiting(12_000), 10)
+  written.instructions[2].lot_prices = [LotPrice { lot: 2, max_price: 3.50 }]
+  expect story(written) == "only 1.95, 2.00 A3:40"
+  expect run(Sale.new(written)).verdicts[1].shares()[0].cost == 4400
+}
+
+test "a price limit counts even with nothing left, but only from the buyer's own that wait" {
+  (dearer, expected): (Instruction, Str) = each(
+    (waiting("A4", [2], budget: 0), "only 1.50, 2.00 A2:40"),
+    (waiting("A4", [], budget: 0), "2.00 A1:40, 2.00 A2:40"),
+    (waiting("B", [2], budget: 0), "2.00 A1:40, 2.00 A2:40"),
+  )
+  var written = both_waiting(10_000)
+  written.instructions.push(Instruction { ..dearer, max_price: 3.50 })
+  expect story(written) == expected
+}
+
+test "each of the lots that are waited for comes off the spending limit" {
+  expect story(both_waiting(12_000, [2, 3])) == "no bid, 2.00 A2:40, 2.00 A3:40"
+}
+
+test "no more comes off the spending limit than the instructions have set aside" {
+  expect story(both_waiting(7000, sacks: 10)) == "2.00 A1:40, no bid"
+}

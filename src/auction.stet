@@ -4,6 +4,7 @@ part auction_terms
 import ./accounts { Account, Choice, choices_among, not_set_aside, spare_keeps_next_choice }
 import ./balances { Balance, Cap, is_reduced, rest_of }
 import ./bidding { Bidder, Share, Verdict, sacks_won }
+import ./ceilings { most_cents_for_choices }
 import ./sale { Amount, Count, Instruction, Lot, Money, Rate, Sale, Usd }
 
 pub data Outcome {
@@ -65,6 +66,7 @@ fn Ledger.bidders(self, sale: Sale, lot: Lot, earlier: ProofOnly<List<Verdict>>)
     and are_allowed_after(sale, earlier, @allowances)
   claim result == bidders_after(sale, earlier, lot)
   claim every at, bidder in result { @backs(sale, lot, at, bidder) }
+  claim every at, bidder in result { holds_back_no_more_than_needed(sale, earlier, at, bidder) }
 
   spare = @spare_allowances(sale)
   prove every at, account in @accounts {

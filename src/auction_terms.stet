@@ -146,8 +146,11 @@ spec fn spare_after(sale: Sale, earlier: [Verdict], at: Int) -> Balance {
 spec fn choices_after_next(sale: Sale, earlier: [Verdict], at: Int) -> [Choice] {
   require 0 <= at < sale.instructions.size
 
-  later = sale.lots[min(earlier.size + 1, sale.lots.size)..]
-  choices_among(sale.instructions[at], sale.rate_for(at), later)
+  choices_among(sale.instructions[at], sale.rate_for(at), lots_after_next(sale, earlier))
+}
+
+spec fn lots_after_next(sale: Sale, earlier: [Verdict]) -> [Lot] {
+  sale.lots[min(earlier.size + 1, sale.lots.size)..]
 }
 
 // The money that all of a buyer's instructions have set aside before the next lot.
@@ -237,6 +240,24 @@ spec fn keeps_next_choice(sale: Sale, earlier: [Verdict], lot: Lot, share: Share
   if next.is_in_reach(before) {
     next.is_in_reach(before.less(lot.garden, share.sacks, share.cost.units))
   }
+}
+
+// The harm that setting aside could do. A bidder has all of its instruction's spare budget, unless
+// the rest of the buyer's spending limit is spent, or could go on their later first choices.
+spec fn holds_back_no_more_than_needed(
+  sale: Sale,
+  earlier: [Verdict],
+  at: Int,
+  bidder: Bidder,
+) -> Bool {
+  opaque
+  buyer = sale.buyer_of.get(at) else return false
+  if bidder.sacks == 0 or bidder.money >= spare_after(sale, earlier, at).budget { return true }
+
+  limit = sale.buyers[buyer].spending_limit else return false
+  billed = earlier.sum(each => cents_billed(sale, each.shares(), buyer))
+  limit.units - billed - bidder.money.units
+    <= most_cents_for_choices(sale, buyer, lots_after_next(sale, earlier))
 }
 
 spec fn honors_first_choices(sale: Sale, earlier: [Verdict], lot: Lot, verdict: Verdict) -> Bool {

@@ -92,23 +92,43 @@ fn Auctioneer.set_aside(self, order: Instruction, offered: Lot) -> List<Slip> {
   kept
 }
 
+// Adds up the dearest receipt that the buyer could get for each first choice after this lot.
+fn Auctioneer.worst_case(self, buyer: Name, offered: Lot) -> Int {
+  var cents = 0
+  for lot in reverse @papers.lots {
+    if lot == offered { break }
+    var dearest = 0
+    for order in @papers.instructions {
+      if order.buyer == buyer and order.first_choices.has(lot.number) {
+        dearest = max(dearest, @bill(order, lot, lot.sacks, top_cents(order, lot)).cost.units)
+      }
+    }
+
+    cents += dearest
+  }
+
+  cents
+}
+
+fn Auctioneer.all_set_aside(self, buyer: Name, offered: Lot) -> Int {
+  own = @papers.instructions.filter(order => order.buyer == buyer)
+  own.sum(order => @set_aside(order, offered).sum(slip => slip.cents))
+}
+
 fn Auctioneer.would_take(self, order: Instruction, lot: Lot, sacks: Int, cents: Int) -> Bool {
   if order.grade != lot.grade or cents > top_cents(order, lot) { return false }
   if order.gardens is some(gardens) and not gardens.has(lot.garden) { return false }
   if order.lots is some(numbers) and not numbers.has(lot.number) { return false }
 
-  var own = List<Slip>(), firms = List<Slip>()
-  for other in @papers.instructions {
-    if other.buyer != order.buyer { continue }
-    var slips = @slips(other)
-    if not order.first_choices.has(lot.number) { slips += @set_aside(other, lot) }
-    firms.extend(slips)
-    if other.id == order.id { own = slips }
+  var own = @slips(order), held = 0
+  if not order.first_choices.has(lot.number) {
+    own += @set_aside(order, lot)
+    held = min(@all_set_aside(order.buyer, lot), @worst_case(order.buyer, lot))
   }
 
-  buyer = @buyer_of(order)
+  spent = @receipts().filter(each => each.buyer == order.buyer).sum(each => each.cost.units)
   cost = @bill(order, lot, sacks, cents).cost.units
-  if buyer.spending_limit is some(limit) and firms.sum(slip => slip.cents) + cost > limit.units {
+  if @buyer_of(order).spending_limit is some(limit) and spent + held + cost > limit.units {
     return false
   }
 
@@ -255,6 +275,18 @@ fn tasted_papers(seed: u64) -> Papers {
   papers
 }
 
+// Everyone who asks for the last lot waits for it, and every buyer has a spending limit.
+fn with_a_favorite(take papers: Papers, seed: u64) -> Papers {
+  var rng = random.new(seed +% 2)
+  favorite = papers.lots[papers.lots.size - 1]
+  for edit order in papers.instructions {
+    if order.asks_for(favorite) { order.first_choices.push_unique(favorite.number) }
+  }
+
+  for edit buyer in papers.buyers { buyer.spending_limit = Usd.units(rng.below(160)) }
+  papers
+}
+
 // Most buyers get a rate. The round ones often land on half a cent.
 fn with_rates(take papers: Papers, seed: u64) -> Papers {
   var rng = random.new(seed +% 1)
@@ -325,4 +357,21 @@ test "a fixed run of sales with brokerage matches too, and the rates often chang
   }
 
   expect changed >= 100 and mixed >= 20
+}
+
+test "a fixed run of sales with a favorite lot matches too, and it's often set aside twice" {
+  var twice = 0
+  for number in 0..2000 {
+    seed = u64(number)
+    papers = with_a_favorite(with_rates(tasted_papers(seed), seed), seed)
+    _ = compare(papers)
+
+    model = Auctioneer { papers }
+    first = papers.lots[0]
+    twice += papers.buyers.count(buyer => {
+      model.worst_case(buyer.name, first) < model.all_set_aside(buyer.name, first)
+    })
+  }
+
+  expect twice >= 200
 }

@@ -12,9 +12,10 @@
 6. The sacks in a sold lot add up exactly, and each share of a split lot is whole pallets.
 7. A lot is only divided among the instructions that one split names.
 8. The results list each lot once, and the unfilled list is exactly the instructions that are short of sacks.
-9. An instruction never uses sacks, lots or money that are set aside, except on one of its own first choices.
+9. An instruction never uses sacks, lots or money that are set aside, except on one of its own first choices. No more of a spending limit is held back than the buyer's later first choices could cost.
 10. Each purchase costs exactly its tea plus its brokerage.
-11. A sale in which no buyer has a rate gives exactly the results that it gave before there was brokerage, about as fast.
+11. A sale in which no buyer has a rate gives exactly the results that it gave before there was brokerage, about as fast, except where rule 9's limit on what's held back or rule 12 changes them.
+12. A sale with two spellings of one name is refused, and the places given for them really hold those spellings.
 
 ## Other rules
 - The next valid bid is the highest that remains, alone or by a split, when all the instructions of any one winning buyer are left out. A winning buyer is one who gets sacks. The other winners stay in, and each bid is made with the sacks and money that it could use before the lot.
@@ -31,7 +32,7 @@
 - A garden's `max_sacks` caps what one instruction gets from it over the whole sale, counting shares of divided lots.
 - An instruction holds back only for its first choices. Before each lot it takes those listed after that lot in the catalog's order, as if buying each, whether or not it could win it. For each it sets aside the sacks that it still wants and the garden's cap allows, one of its `max_lots`, and those sacks' cost at its price limit with the brokerage on it, or the rest of its budget if that's less.
 - A choice with no sacks or lots left for it sets aside nothing, not even a lot. One with no money left for it still sets aside sacks and a lot.
-- On its own first choice, an instruction bids as if nobody had set anything aside. On any other lot, the money that all of the buyer's instructions have set aside also comes off the buyer's spending limit, down to zero at most.
+- On its own first choice, an instruction bids as if nobody had set anything aside. On any other lot, the money that all of the buyer's instructions have set aside also comes off the buyer's spending limit, down to zero at most, but never more than the buyer's later first choices could cost. README.md says how that's counted.
 - `garden_limits`, `lot_prices` and `first_choices` never widen what an instruction asks for, and a first choice wins no tie. Like `splits`, each may be empty or left out, but not null.
 - One mistake refuses the whole sale, since dropping a paper would change other people's prices. Mistakes include an unknown field, a repeated lot number, buyer or id, an unlisted buyer, and a named lot that's missing or of another grade or garden.
 - In `garden_limits`, `lot_prices` and `first_choices`, these are mistakes too: a garden or lot twice in one list, a garden that `gardens` leaves out, a lot that's missing or not asked for, and a garden with neither limit. The message gives the instruction's id, as it does for a second spelling in `garden_limits`. A bad value or an unknown field is given by its place, as in `instructions[0].lot_prices[1].max_price`.

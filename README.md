@@ -86,6 +86,8 @@ Its price limit for a lot is that lot's `max_price`, or else its garden's, or el
 
 Before each lot, an instruction sets aside the sacks, lots and money for its first choices that are listed later, as if it bought each in turn at its price limit, brokerage included. It bids only with the rest, and what all of a buyer's instructions set aside also comes off the buyer's spending limit. But on one of its own first choices, it bids as if nobody had set anything aside. It waits even for a lot that it can't win, so waiting may leave it unfilled.
 
+No more comes off a spending limit than the buyer's later first choices could cost. For that, each later lot that any of their instructions names as a first choice counts once and whole, whatever those instructions have left, at the highest of their price limits for it, with brokerage.
+
 ## Using the library
 Add it to your project with `stet add DIR tea/teabids`, where DIR is this folder. `Sale.new` or `Sale.from_json` checks the papers, and `Results.of` runs the auction. `teabids.warnings_of(sale)` returns a `Warning` for each grade or garden that an instruction names and no lot has, and prints nothing. [teabids.stet](teabids.stet) lists all that you can import.
 
@@ -114,6 +116,7 @@ Proved of the papers (`Sale.new`):
 Proved of each lot in a whole sale (`auction.run`):
 - Each instruction that asks for the lot bids with all that it has left and is free to use. That has to cover its brokerage too.
 - An instruction never uses sacks, lots or money that are set aside, except on one of its own first choices.
+- No more of a spending limit is held back than the buyer's later first choices could cost.
 - If an instruction has the sacks, lots and budget to buy all of its next first choice at its price limit, it still has them after it wins a lot that isn't one of its first choices. That doesn't cover the buyer's spending limit, which their other instructions may use up on their own first choices.
 - The lot sells exactly when someone, alone or in a split, can take it at the reserve. Otherwise its best bid is the highest that anyone could make, or none if nobody could bid a cent.
 - The highest bid wins. In a tie, a single instruction beats a split, and otherwise the first listed wins.

@@ -60,7 +60,7 @@ fn set_aside(balance: Balance, choices: [Choice]) -> Balance {
 }
 
 // The budget is divided first, since the whole cost may be too large to hold.
-fn Choice.cost_within(self, sacks: Count, budget: Money) -> Money {
+pub fn Choice.cost_within(self, sacks: Count, budget: Money) -> Money {
   claim result.units == min(@cents_for(sacks), budget.units)
 
   if @max_price.units > tea_within(budget, @rate).units / @lot.kg_per_sack / sacks { return budget }

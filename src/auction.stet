@@ -4,7 +4,7 @@ part auction_terms
 import ./accounts { Account, Choice, choices_among, not_set_aside, spare_keeps_next_choice }
 import ./balances { Balance, Cap, is_reduced, rest_of }
 import ./bidding { Bidder, Share, Verdict, sacks_won }
-import ./ceilings { most_cents_for_choices }
+import ./ceilings { Ceilings, most_cents_for_choices }
 import ./sale { Amount, Count, Instruction, Lot, Money, Rate, Sale, Usd }
 
 pub data Outcome {
@@ -15,6 +15,7 @@ pub data Outcome {
 type Ledger {
   accounts: List<Account>,   // One for each instruction.
   allowances: List<Money?>,  // What each buyer may still spend, if they set a limit.
+  ceilings: Ceilings,        // The most of that which is held back for their first choices.
 }
 
 fn Ledger.new(sale: Sale) -> Ledger {
@@ -23,37 +24,42 @@ fn Ledger.new(sale: Sale) -> Ledger {
       Account.new(sale.instructions[at], sale.buyers[sale.buyer_of[at]].rate(), sale.lots)
     }),
     allowances: sale.buyers.map(buyer => buyer.spending_limit),
+    ceilings: Ceilings.new(sale),
   }
 }
 
 // Frees what was set aside for the lot at this position, which is the next to be offered.
 fn Ledger.release(edit self, sale: Sale, position: Size) {
-  proved require position < sale.lots.size and @awaits(sale, sale.lots[position..])
-  claim @awaits(sale, sale.lots[position + 1..])
+  proved require position < sale.lots.size and @awaits(sale, position)
+  claim @awaits(sale, position + 1)
   claim @balances() == (old self).balances() and @allowances == old @allowances
 
+  @ceilings.release(proof_only(sale), position)
   number = sale.lots[position].number
   for at, instruction in sale.instructions {
     if instruction.first_choices.has(number) { @accounts[at].release_next_choice() }
   }
 }
 
-// What each buyer may still spend without the money that their instructions have set aside.
+// What each buyer may still spend without the money that their instructions have set aside, up to
+// their ceiling. Several instructions may wait for one lot, but it can only be bought once.
 fn Ledger.spare_allowances(self, sale: Sale) -> List<Money?> {
   proved require @is_for(sale)
   claim result.size == @allowances.size and every buyer, left in @allowances {
-    result[buyer]?.units == rest_of(left?.units, @cents_set_aside(sale, buyer, @accounts.size))
+    result[buyer]?.units == rest_of(left?.units, @cents_held_back(sale, buyer, @accounts.size))
   }
 
   var spare = @allowances
   for at, account in @accounts {
     invariant spare.size == @allowances.size and every buyer, left in @allowances {
-      spare[buyer]?.units == rest_of(left?.units, @cents_set_aside(sale, buyer, at))
+      spare[buyer]?.units == rest_of(left?.units, @cents_held_back(sale, buyer, at))
     }
 
     if account.choices.is_empty() { continue }
-    if edit spare[sale.buyer_of[at]] is some(left) {
+    buyer = sale.buyer_of[at]
+    if @allowances[buyer] is some(allowance) and edit spare[buyer] is some(left) {
       left -= min(left, account.balance.budget - account.spare.budget)
+      left = max(left, allowance - @ceilings.by_buyer[buyer])
     }
   }
 
@@ -61,7 +67,7 @@ fn Ledger.spare_allowances(self, sale: Sale) -> List<Money?> {
 }
 
 fn Ledger.bidders(self, sale: Sale, lot: Lot, earlier: ProofOnly<List<Verdict>>) -> List<Bidder> {
-  proved require earlier.size < sale.lots.size and @awaits(sale, sale.lots[earlier.size + 1..])
+  proved require earlier.size < sale.lots.size and @awaits(sale, earlier.size + 1)
   proved require are_left_after(sale, earlier, @balances())
     and are_allowed_after(sale, earlier, @allowances)
   claim result == bidders_after(sale, earlier, lot)
@@ -206,7 +212,7 @@ pub fn run(sale: Sale) -> Outcome {
       honors_first_choices(sale, verdicts[..at], sale.lots[at], each)
     }
 
-    invariant ledger.awaits(sale, sale.lots[done..])
+    invariant ledger.awaits(sale, done)
     invariant are_left_after(sale, verdicts, ledger.balances())
     invariant are_allowed_after(sale, verdicts, ledger.allowances)
 

@@ -405,3 +405,11 @@ test "each of the lots that are waited for comes off the spending limit" {
 test "no more comes off the spending limit than the instructions have set aside" {
   expect story(both_waiting(7000, sacks: 10)) == "2.00 A1:40, no bid"
 }
+
+test "a lot stops coming off the spending limit once it's offered, however much it could cost" {
+  huge = Lot { ..lot(9, Int.max_value()), kg_per_sack: Int.max_value() }
+  var written = both_waiting(9999)
+  written.lots.insert(0, huge)
+  written.instructions[1].first_choices.push(9)
+  expect story(written) == "no bid, only 1.99, 2.00 A2:40"
+}

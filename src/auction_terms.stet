@@ -30,16 +30,22 @@ pub spec fn sacks_from(sale: Sale, verdicts: [Verdict], at: Int, garden: Str) ->
 }
 
 spec fn Ledger.is_for(self, sale: Sale) -> Bool {
-  @accounts.size == sale.instructions.size and @allowances.size == sale.buyers.size
+  @accounts.size == sale.instructions.size
+    and @allowances.size == sale.buyers.size
+    and @ceilings.by_buyer.size == sale.buyers.size
 }
 
 spec fn Ledger.balances(self) -> [Balance] { @accounts.map(account => account.balance) }
 
-// Each instruction is waiting for just those of these lots that are its first choices.
-spec fn Ledger.awaits(self, sale: Sale, lots: [Lot]) -> Bool {
-  @is_for(sale) and every at, instruction in sale.instructions {
-    @accounts[at].choices == choices_among(instruction, sale.rate_for(at), lots)
-  }
+// The accounts and the ceilings cover just the first choices from this position on.
+spec fn Ledger.awaits(self, sale: Sale, position: Int) -> Bool {
+  require 0 <= position <= sale.lots.size
+
+  @is_for(sale)
+    and @ceilings.start_at(sale, position)
+    and every at, instruction in sale.instructions {
+      @accounts[at].choices == choices_among(instruction, sale.rate_for(at), sale.lots[position..])
+    }
 }
 
 // The money that a buyer has set aside in the first `count` accounts.
@@ -52,6 +58,13 @@ spec fn Ledger.cents_set_aside(self, sale: Sale, buyer: Int, count: Int) -> Int 
   } else {
     0
   })
+}
+
+// The part of that which comes off their spending limit.
+spec fn Ledger.cents_held_back(self, sale: Sale, buyer: Int, count: Int) -> Int {
+  require @is_for(sale) and 0 <= buyer < sale.buyers.size and 0 <= count <= @accounts.size
+
+  min(@cents_set_aside(sale, buyer, count), @ceilings.by_buyer[buyer].units)
 }
 
 // The bidder offers nothing that its instruction doesn't ask for, or that the ledger lacks.
@@ -162,6 +175,16 @@ spec fn cents_set_aside_after(sale: Sale, earlier: [Verdict], buyer: Int) -> Int
   })
 }
 
+// The part of that which comes off their spending limit.
+spec fn cents_held_back_after(sale: Sale, earlier: [Verdict], buyer: Int) -> Int {
+  require 0 <= buyer < sale.buyers.size
+
+  min(
+    cents_set_aside_after(sale, earlier, buyer),
+    most_cents_for_choices(sale, buyer, lots_after_next(sale, earlier)),
+  )
+}
+
 // What an instruction can put toward a lot.
 spec fn bidder_after(sale: Sale, earlier: [Verdict], lot: Lot, at: Int) -> Bidder {
   require 0 <= at < sale.instructions.size
@@ -181,7 +204,7 @@ spec fn bidder_after(sale: Sale, earlier: [Verdict], lot: Lot, at: Int) -> Bidde
   var cents = balance.budget.units
   if sale.buyers[buyer].spending_limit is some(limit) {
     billed = earlier.sum(each => cents_billed(sale, each.shares(), buyer))
-    kept = if is_first_choice { 0 } else { cents_set_aside_after(sale, earlier, buyer) }
+    kept = if is_first_choice { 0 } else { cents_held_back_after(sale, earlier, buyer) }
     cents = min(cents, limit.units - billed - kept)
   }
 
@@ -224,7 +247,7 @@ spec fn leaves_what_is_set_aside(sale: Sale, earlier: [Verdict], lot: Lot, share
   spare.has_room(lot.garden, share.sacks)
     and share.cost <= spare.budget
     and if sale.buyers[buyer].spending_limit is some(limit) {
-      billed + share.cost.units + cents_set_aside_after(sale, earlier, buyer) <= limit.units
+      billed + share.cost.units + cents_held_back_after(sale, earlier, buyer) <= limit.units
     }
 }
 

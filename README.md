@@ -116,7 +116,7 @@ Proved of the papers (`Sale.new`):
 Proved of each lot in a whole sale (`auction.run`):
 - Each instruction that asks for the lot bids with all that it has left and is free to use. That has to cover its brokerage too.
 - An instruction never uses sacks, lots or money that are set aside, except on one of its own first choices.
-- No more of a spending limit is held back than the buyer's later first choices could cost.
+- What's held back of a spending limit is the lesser of what the buyer's instructions set aside and what their later first choices could cost. No instruction could pay more for its first choice than that lot is counted at.
 - If an instruction has the sacks, lots and budget to buy all of its next first choice at its price limit, it still has them after it wins a lot that isn't one of its first choices. That doesn't cover the buyer's spending limit, which their other instructions may use up on their own first choices.
 - The lot sells exactly when someone, alone or in a split, can take it at the reserve. Otherwise its best bid is the highest that anyone could make, or none if nobody could bid a cent.
 - The highest bid wins. In a tie, a single instruction beats a split, and otherwise the first listed wins.

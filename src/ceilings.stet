@@ -1,7 +1,7 @@
 // The most that each buyer's first choices could cost, however many instructions wait for each.
 import ./accounts { Choice }
 import ./brokerage { cents_with_brokerage }
-import ./sale { Lot, Money, Price, Sale, Usd }
+import ./sale { Count, Lot, Money, Price, Sale, Usd }
 
 // A ceiling stops here, since no spending limit is higher.
 const most_money: Money = Usd.units(Int.max_value())
@@ -206,4 +206,12 @@ spec fn cents_offered(sale: Sale, buyer: Int, lot: Lot, at: Int) -> Int {
   instruction = sale.instructions[at]
   is_waiting = sale.buyer_of[at] == buyer and instruction.first_choices.has(lot.number)
   if is_waiting { instruction.valuation(lot).units } else { 0 }
+}
+
+// A ceiling is never too low: it covers any purchase that a first choice's price limit allows.
+pub proof fn no_first_choice_costs_more(sale: Sale, at: Int, lot: Lot, sacks: Count, price: Price) {
+  require 0 <= at < sale.instructions.size and sale.instructions[at].first_choices.has(lot.number)
+  require sacks <= lot.sacks and price <= sale.instructions[at].valuation(lot)
+  claim cents_with_brokerage(sacks * lot.kg_per_sack * price.units, sale.rate_for(at))
+    <= most_cents_for_choice(sale, sale.buyer_of[at], lot)
 }

@@ -57,5 +57,21 @@ diff "$examples/sale.out" out
 expect_exit 0 sh -c '"$@" 2>&3' sh "$PROGRAM" mistyped.json
 diff "$examples/sale.out" out
 
-expect_exit 0 "$PROGRAM" --help
-expect_text out usage
+cat > help <<'END'
+usage: teabids [options] SALE
+Runs buyers' standing instructions through a tea auction's catalog.
+  SALE    the sale in JSON, or - for standard input
+  --json  print JSON instead of tables
+  -h, --help
+END
+
+for option in --help -h; do
+  expect_exit 0 "$PROGRAM" "$option"
+  diff help out
+  expect_exit 141 sh -c '"$@" >&3' sh "$PROGRAM" "$option"
+  diff /dev/null err
+  if [ -w /dev/full ]; then
+    expect_exit 3 sh -c '"$@" > /dev/full' sh "$PROGRAM" "$option"
+    expect_text err 'the output is incomplete'
+  fi
+done

@@ -43,6 +43,11 @@ fn main() -> u8 {
     any io.Reader.read_all() returned input { input == parsed }
   }
 
+  // Only a write that reports a loss reaches standard output, and a loss has its own exit code.
+  claim never uses Stdout except [io.with_stdout, cli.read]
+  claim before cli.read<Options>(prints_help: prints) { not prints }
+  claim after io.with_stdout(_) failed _ { result == lost_output }
+
   options = cli.read<Options>("teabids") catch e { return cli.report(e) }
   source = io.reader_or_stdin(options.file.path()).read_all() catch e {
     return report_error(unreadable_input, "{e}")

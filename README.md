@@ -28,7 +28,7 @@ baraka-2     Baraka Teas      100       0    14,000.00
 
 Baraka wins lot 101 at a cent over Nile's $2.95. Its budget then stretches to only $2.73, so Nile takes 102, and Baraka has 103 to itself at the reserve. Neither Nile nor Pwani can take all of 104, but together they outbid Baraka.
 
-`--json` prints the results as JSON, and `-` in place of the file reads standard input. The exit code is 1 for a mistake in the sale, 2 for a wrong option or an unreadable file, and 3 if the results couldn't be written. If their reader stops early, as `head` does, it exits quietly with 141.
+`--json` prints the results as JSON, and `-` in place of the file reads standard input. The exit code is 1 for a mistake in the sale, 2 for a wrong option or an unreadable file, and 3 if the results or the help couldn't be written. If their reader stops early, as `head` does, it exits quietly with 141.
 
 A grade or garden that no lot has may be mistyped, so each gets a line on standard error. That changes neither the results nor the exit code.
 

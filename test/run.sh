@@ -34,7 +34,7 @@ expect_exit 2 "$PROGRAM" missing
 expect_text err 'no such file or folder'
 
 expect_exit 2 "$PROGRAM" --jsn "$examples/sale.json"
-expect_text err jsn
+expect_text err 'teabids: unknown option --jsn. Did you mean --json? (see --help)'
 
 if [ -w /dev/full ]; then
   expect_exit 3 sh -c '"$@" > /dev/full' sh "$PROGRAM" "$examples/sale.json"

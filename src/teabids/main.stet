@@ -25,6 +25,17 @@ fn warn(message: Str) {
   Log.line("teabids: warning: {system.unquoted_line(message)}")
 }
 
+// Returns the exit code.
+fn print_output(output: Str) -> u8 {
+  claim if result == 0 { io.printed() == output.bytes }
+
+  io.with_stdout(print => print(output)) catch e {
+    return report_error(lost_output, "the output is incomplete: {e}")
+  }
+
+  0
+}
+
 fn main() -> u8 {
   // Once the options are read, an exit code of 0 means that the input was a sale, and that its
   // results were printed untouched, in the form that was asked for. Which input is opened, and the
@@ -48,7 +59,11 @@ fn main() -> u8 {
   claim before cli.read<Options>(prints_help: prints) { not prints }
   claim after io.with_stdout(_) failed _ { result == lost_output }
 
-  options = cli.read<Options>("teabids") catch e { return cli.report(e) }
+  options = cli.read<Options>("teabids", prints_help: false) catch e {
+    if e.reason is :help { return print_output(e.help.map(line => "{line}\n").join("")) }
+    return io.report(e.exit_code(), "teabids: {e} (see --help)")
+  }
+
   source = io.reader_or_stdin(options.file.path()).read_all() catch e {
     return report_error(unreadable_input, "{e}")
   }
@@ -58,9 +73,6 @@ fn main() -> u8 {
 
   results = Results.of(sale)
   output = if options.as_json { "{json.encode(results)}\n" } else { teabids.tables(results) }
-  io.with_stdout(print => print(output)) catch e {
-    return report_error(lost_output, "the output is incomplete: {e}")
-  }
-
-  0
+  prove io.printed() == "".bytes  // Nothing comes before the results.
+  print_output(output)
 }

@@ -28,6 +28,8 @@ baraka-2     Baraka Teas      100       0    14,000.00
 
 Baraka wins lot 101 at a cent over Nile's $2.95. Its budget then stretches to only $2.73, so Nile takes 102, and Baraka has 103 to itself at the reserve. Neither Nile nor Pwani can take all of 104, but together they outbid Baraka.
 
+"Budget left" is the instruction's own, and ignores the buyer's spending limit, so it may show money that couldn't have been spent.
+
 `--json` prints the results as JSON, and `-` in place of the file reads standard input. The exit code is 1 for a mistake in the sale, 2 for a wrong option or an unreadable file, and 3 if the results or the help couldn't be written. If their reader stops early, as `head` does, it exits quietly with 141.
 
 A grade or garden that no lot has may be mistyped, so each gets a line on standard error. That changes neither the results nor the exit code.
@@ -89,7 +91,7 @@ Before each lot, an instruction sets aside the sacks, lots and money for its fir
 No more comes off a spending limit than the buyer's later first choices could cost. For that, each later lot that any of their instructions names as a first choice counts once and whole, whatever those instructions have left, at the highest of their price limits for it, with brokerage.
 
 ## Using the library
-Add it to your project with `stet add DIR tea/teabids`, where DIR is this folder. `Sale.new` or `Sale.from_json` checks the papers, and `Results.of` runs the auction. `teabids.warnings_of(sale)` returns a `Warning` for each grade or garden that an instruction names and no lot has, and prints nothing. [teabids.stet](teabids.stet) lists all that you can import.
+Add it to your project with `stet add DIR tea/teabids`, where DIR is this folder. `Sale.new` or `Sale.from_json` checks the papers, and `Results.of` runs the auction. The mistakes `two_spellings` and `respelled_garden` end with a pair of `Place`s, one for each spelling. `teabids.warnings_of(sale)` returns a `Warning` for each grade or garden that an instruction names and no lot has, and prints nothing. [teabids.stet](teabids.stet) lists all that you can import.
 
 ```stet
 import tea/teabids { Buyer, Instruction, Lot, Papers, Results, Sale }
@@ -111,7 +113,8 @@ Proved of the papers (`Sale.new`):
   - a garden or lot twice in `garden_limits`, `lot_prices` or `first_choices`, though `gardens` and `lots` may have repeats
   - an entry in `garden_limits` that has no limit, or whose garden `gardens` leaves out
   - a split that isn't of different buyers' instructions for one grade
-- Otherwise the sale has just the lots, buyers and instructions that were written, and each split has the instructions whose ids it names, all in the same order.
+- If a refusal gives two spellings, they are of one name, and each is written at the place given for it. If it gives an instruction's id too, the second place is in that instruction's `garden_limits`.
+- A sale that's accepted has just the lots, buyers and instructions that were written, and each split has the instructions whose ids it names, all in the same order.
 
 Proved of each lot in a whole sale (`auction.run`):
 - Each instruction that asks for the lot bids with all that it has left and is free to use. That has to cover its brokerage too.
@@ -135,15 +138,15 @@ Proved of the results (`Results.of`), by the names and numbers in them:
 
 Proved of the warnings (`warnings.find`): they're exactly the grades and gardens that each instruction names and no lot has. They come in the order of the instructions, with the grade first, and then each garden once, where it's first named in `gardens` and then `garden_limits`.
 
-Proved of the command: once it has accepted its options, it exits with 0 only if it read a valid sale and printed the tables or the JSON for that sale, whichever was asked for. Nothing else then goes to standard output.
+Proved of the command: once it has accepted its options, it exits with 0 only if it read a valid sale and printed the tables or the JSON for that sale, whichever was asked for. Nothing else then goes to standard output. If writing the results or the help fails, it exits with 3, unless a closed pipe has already ended it.
 
 The proofs stop at text. These are only tested:
 - Reading the input, and turning its JSON into papers. Each value's range, such as a price of at least $0.01, is checked at run time as it's read.
 - Which spellings count as one name (`spelling.key`). Any that it doesn't match are different names in every rule above.
 - That the tables and the JSON show all of the results, with each name and figure in its right place, and the order of a split lot's rows.
-- Reading the options, which mistake a refusal names, and which exit code a failure gets.
+- Reading the options, which mistake a refusal names, its wording and that of its places, and which exit code any other failure gets.
 - That the command writes the warnings, and their wording.
-- That a sale with no rates prints just what it did before there was brokerage.
-- Speed. A script audits a sale of 10,000 lots, 10,000 instructions and 1,000 splits, and another whose 5,000 instructions have three entries in each of the three lists, with and without brokerage. Each runs in a few seconds. The time grows with the lots times the instructions and the length of their lists, and a divided lot counts once for each of its winners.
+- That a sale with no rates prints nothing about brokerage.
+- Speed. A script audits a sale of 10,000 lots, 10,000 instructions and 1,000 splits, and another whose 5,000 instructions have three entries in each of the three lists, with and without brokerage. Each runs in a few seconds. The time grows with the lots times the instructions and the length of their lists, and a divided lot counts once for each of its winners. Long `first_choices` and `garden_limits` multiply each other's time: 100 instructions with 2,500 choices and 150 capped gardens each can take two minutes.
 
 A claim could misstate a rule, so whole sales are also tested by examples, and against a slow model that shares no rule with the code or the claims. The terms that the claims use are mostly in the src/*_terms.stet files.

@@ -186,6 +186,8 @@ pub type Sale {
 pub fn Sale.new(papers: Papers) -> Sale fails Mistake {
   claim succeeds == is_in_order(papers)
   claim if succeeds { result.is_from(papers) }
+
+  // The places that a refusal gives hold its spellings. The other checks each claim to give none.
   claim if fails :two_spellings(first, second, both) { papers.has_spellings(first, second, both) }
   claim if fails :respelled_garden(id, first, second, both) {
     papers.has_spellings(first, second, both) and papers.is_limit_of(id, both.1)

@@ -253,8 +253,24 @@ pub fn sell(lot: Lot, bidders: [Bidder], splits: [List<Size>] = []) -> Verdict {
     :partners(split) => divide(lot, bidders, splits[split], top.price)
   }
 
-  price = hammer_price(lot.reserve, top.price, next_bid(lot, bidders, splits, winners))
+  next = next_bid(lot, bidders, splits, winners)
+  price = hammer_price(lot.reserve, top.price, next)
+
+  // The price is no more than the winners bid, so each cost is within their money.
+  prove every winner in winners {
+    bidders[winner.instruction].can_buy(lot, winner.sacks, price.units)
+  }
+
   sold = winners.map(winner => winner.priced(lot, price, bidders[winner.instruction].rate))
+
+  // The lot is contested at just the prices up to the next valid bid.
+  prove every cents: Int {
+    if cents >= 1 {
+      is_contested(lot, bidders, splits, sold, cents)
+        == (next is some(rival) and cents <= rival.units)
+    }
+  }
+
   prove is_top_bid(lot, bidders, splits, top.price.units)
   prove goes_to(lot, bidders, splits, top.party, top.price.units, sold)
   proof lone_bids_contest(lot, bidders, splits, sold, price.units + 1)

@@ -1,5 +1,5 @@
 import ./sale { Count, GardenLimit, Instruction, LotPrice, Money, Name, Papers, Price }
-import ./samples { lot, milima, order, papers, with_rate }
+import ./samples { lot, milima, order, papers, with_rate, with_spending_limit }
 
 // Describes how each lot ended, as in "2.51 A1:40, no bid".
 fn story(written: Papers) -> Text {
@@ -295,6 +295,15 @@ test "money that one instruction sets aside comes off the spending limit for the
   var written = papers([Lot { ..lot(1), grade: "BP1" }, lot(2)], orders)
   written.buyers[0].spending_limit = 11_000
   expect story(written) == expected
+}
+
+test "one first choice may use the part of a spending limit that's set aside for another" {
+  orders = [
+    Instruction { ..waiting("A1", [1]), lots: [1] },
+    Instruction { ..waiting("A2", [2]), lots: [2] },
+  ]
+  expect story(with_spending_limit(papers([lot(1), lot(2)], orders), 6000))
+    == "2.00 A1:40, only 1.00"
 }
 
 test "a buyer may set aside more than their spending limit, however much that adds up to" {

@@ -1,5 +1,5 @@
 import ./sale { GardenLimit, Rate }
-import ./samples { lot, milima, order, papers, with_rate }
+import ./samples { lot, milima, order, papers, with_rate, with_spending_limit }
 
 test "the results name the buyers, the unsold lots and the unfilled instructions" {
   lots = [lot(11), lot(12, reserve: 2.60), lot(13, sacks: 200), lot(14)]
@@ -39,6 +39,15 @@ fn bought(buyer: Str, sacks: Int, cost: Money) -> Purchase {
 
 fn short(buyer: Str, sacks_wanted: Int, got: Int, budget_left: Money) -> Unfilled {
   Unfilled { instruction: buyer, buyer, sacks_wanted, sacks_bought: got, budget_left }
+}
+
+test "the budget that's left ignores the spending limit that stopped an instruction" {
+  written = papers([lot(1), lot(2)], [order("A", 3.00, sacks: 80, budget: 20_000)])
+  expect Results.of(Sale.new(with_spending_limit(written, 4000))) == Results {
+    sold: [Sold { lot: lot(1), price: 2.00, purchases: [bought("A", 40, 4000)] }],
+    unsold: [Unsold { lot: lot(2), best_bid: none }],
+    unfilled: [short("A", 80, 40, 16_000)],
+  }
 }
 
 test "later lots see the money that a divided lot's price leaves" {

@@ -28,3 +28,9 @@ pub fn with_rate(take written: Papers, rate: Rate) -> Papers {
   written.buyers[0].brokerage = rate
   written
 }
+
+// The same papers, but A has a spending limit.
+pub fn with_spending_limit(take written: Papers, limit: Money) -> Papers {
+  written.buyers[0].spending_limit = limit
+  written
+}

@@ -85,6 +85,30 @@ test "an empty list is the same as none" with scenarios {
     == CommandResult { stdout: teabids.tables(results) }
 }
 
+test "null is the same as no gardens, lots, max_lots or spending limit" with scenarios {
+  input = sale(buyers: [buyer("A", `"spending_limit": null`)], orders: [
+    order("A", `"gardens": null, "lots": null, "max_lots": null`),
+  ])
+  results = results_of(sale())
+  expect results.sold is [sold] and sold.price == 2.00
+  expect run_tool("-", input) == CommandResult { stdout: teabids.tables(results) }
+}
+
+test "a lot that's twice in an instruction's lots gets no refusal or warning" with scenarios {
+  input = sale([lot(1), lot(2)], orders: [order("A", `"lots": [1, 1]`, sacks: 80)])
+  results = results_of(input)
+  expect results.sold is [sold] and sold.lot.number == 1 and sold.price == 2.00
+  expect results.unsold is [unsold] and unsold.lot.number == 2 and unsold.best_bid is none
+  expect run_tool("-", input) == CommandResult { stdout: teabids.tables(results) }
+}
+
+test "a name of only U+2800 isn't blank" with scenarios {
+  input = sale([lot(1, "\u{2800}")])
+  results = results_of(input)
+  expect results.sold is [sold] and sold.lot.garden == "\u{2800}" and sold.price == 2.00
+  expect run_tool("-", input) == CommandResult { stdout: teabids.tables(results) }
+}
+
 test "the results can be printed as JSON" with scenarios {
   printed = run_tool("--json sale.json").stdout
   expect json.decode_strict<Results>(printed) == results_of(example)
@@ -223,6 +247,23 @@ test "each kind of mistake says which papers to mend" with scenarios {
   expect_refusal(input, message)
 }
 
+test "lots are checked before first choices, and those before garden limits" with scenarios {
+  (count, message) = each(
+    (4, `instruction "D" names lot 9, which isn't in the catalog`),
+    (3, `instruction "C" names lot 8, which isn't in the catalog`),
+    (2, `instruction "B" has no max_price or max_sacks for garden "Kangaita"`),
+    (1, `instruction "A" is from "Z", who isn't a listed buyer`),
+  )
+  buyers = ["B", "C", "D"].map(name => buyer(name))
+  orders = [
+    order("A", from: "Z"),
+    order("B", `"garden_limits": [{"garden": "Kangaita"}]`),
+    order("C", `"first_choices": [8]`),
+    order("D", `"lots": [9]`),
+  ]
+  expect_refusal(sale([lot(1)], buyers, orders[..count]), message)
+}
+
 test "a mistake in a split says which partners to mend" with scenarios {
   (partner, message) = each(
     (`B1\u200b`, `a split names "B1<U+200B>", which isn't an instruction`),
@@ -298,6 +339,12 @@ test "a bad value or an unknown field in those lists is given by its place" with
   expect_refusal(input, `"instructions[0].` + message)
 }
 
+test "null for the prices, caps or first choices refuses the sale" with scenarios {
+  field = each("first_choices", "lot_prices", "garden_limits")
+  input = sale(orders: [order("A", "\"{field}\": null")])
+  expect_refusal(input, "\"instructions[0].{field}\": is null")
+}
+
 test "a rate that isn't a percentage with at most two decimals refuses the sale" with scenarios {
   (rate, reason) = each(
     ("-1", "must be from 0 to 100"),
@@ -355,5 +402,16 @@ test "a Turkish buyer who is also listed in capitals refuses the sale" with scen
   expect_refusal(
     sale(buyers: [buyer(first), buyer(second)], orders: orders),
     "\"{first}\" is also spelled \"{second}\", at buyers[0].name and buyers[1].name",
+  )
+}
+
+test "a second spelling in an instruction's buyer or in a split is just unknown" with scenarios {
+  expect_refusal(
+    sale(orders: [order("A", from: "a")]),
+    `instruction "A" is from "a", who isn't a listed buyer`,
+  )
+  expect_refusal(
+    sale([lot(1)], [buyer("A"), buyer("B")], [order("A"), order("B")], `"splits": [["A", "b"]]`),
+    `a split names "b", which isn't an instruction`,
   )
 }

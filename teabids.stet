@@ -2,31 +2,34 @@
 // `Sale.from_json` checks the papers, `Results.of` runs the auction, and `tables` lays it out.
 pub module
 
+import ./src/mistakes
+import ./src/paperwork
 import ./src/places
 import ./src/report
 import ./src/results
 import ./src/sale
+import ./src/values
 import ./src/warnings
 
 // The values that papers are written in.
-pub type Usd = sale.Usd
-pub type Money = sale.Money
-pub type Price = sale.Price
-pub type Rate = sale.Rate
-pub type Count = sale.Count
-pub type Name = sale.Name
-pub type Gardens = sale.Gardens
-pub type LotNumbers = sale.LotNumbers
+pub type Usd = values.Usd
+pub type Money = values.Money
+pub type Price = values.Price
+pub type Rate = values.Rate
+pub type Count = values.Count
+pub type Name = values.Name
+pub type Gardens = paperwork.Gardens
+pub type LotNumbers = paperwork.LotNumbers
 
 // What goes into an auction.
-pub type Lot = sale.Lot
-pub type Buyer = sale.Buyer
-pub type Instruction = sale.Instruction
-pub type GardenLimit = sale.GardenLimit
-pub type LotPrice = sale.LotPrice
-pub type Split = sale.Split
-pub type Papers = sale.Papers
-pub type Mistake = sale.Mistake
+pub type Lot = paperwork.Lot
+pub type Buyer = paperwork.Buyer
+pub type Instruction = paperwork.Instruction
+pub type GardenLimit = paperwork.GardenLimit
+pub type LotPrice = paperwork.LotPrice
+pub type Split = paperwork.Split
+pub type Papers = paperwork.Papers
+pub type Mistake = mistakes.Mistake
 pub type Place = places.Place
 pub type Sale = sale.Sale
 

@@ -1,7 +1,8 @@
 // Sets aside an instruction's sacks, lots and money for the first choices that are still to come.
-import ./balances { Balance, Cap, rest_of }
+import ./balances { Balance }
 import ./brokerage { brokerage_on, cents_with_brokerage, tea_within }
-import ./sale { Count, Instruction, Lot, Money, Price, Rate, Usd }
+import ./paperwork { Instruction, Lot }
+import ./values { Count, Money, Price, Rate }
 
 // A first choice, with the instruction's price limit for it and its buyer's rate.
 pub data Choice { lot: Lot, max_price: Price, rate: Rate }

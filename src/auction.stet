@@ -5,7 +5,9 @@ import ./accounts { Account, Choice, choices_among, not_set_aside, spare_keeps_n
 import ./balances { Balance, Cap, is_reduced, rest_of }
 import ./bidding { Bidder, Share, Verdict, sacks_won }
 import ./ceilings { Ceilings, most_cents_for_choices }
-import ./sale { Amount, Count, Instruction, Lot, Money, Rate, Sale, Usd }
+import ./paperwork { Instruction, Lot }
+import ./sale { Sale }
+import ./values { Money, Rate, Usd }
 
 pub data Outcome {
   verdicts: List<Verdict>,  // One for each lot, in the catalog's order.

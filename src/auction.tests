@@ -1,5 +1,6 @@
-import ./sale { Count, GardenLimit, Instruction, LotPrice, Money, Name, Papers, Price }
+import ./paperwork { GardenLimit, LotPrice, Papers }
 import ./samples { lot, milima, order, papers, with_rate, with_spending_limit }
+import ./values { Count, Name, Price }
 
 // Describes how each lot ended, as in "2.51 A1:40, no bid".
 fn story(written: Papers) -> Text {

@@ -1,5 +1,6 @@
 // What one instruction has left, and what a purchase takes from that.
-import ./sale { Amount, Count, Instruction, Money, Name, Usd }
+import ./paperwork { Instruction }
+import ./values { Amount, Count, Money, Name, Usd }
 
 // What an instruction hasn't used yet. Lots are only counted if it limits them.
 pub data Balance {

@@ -3,7 +3,8 @@ part bidding_terms
 
 import ./brokerage { brokerage_on, cents_of_brokerage, cents_with_brokerage, tea_within }
 import ./pallets
-import ./sale { Amount, Count, Lot, Money, Price, Rate, Usd }
+import ./paperwork { Lot }
+import ./values { Amount, Count, Money, Price, Rate, Usd }
 
 // What one instruction may still commit to the lot on offer. It has no sacks if it doesn't want it.
 // The money has to cover both the tea and the brokerage, at its buyer's rate.

@@ -1,5 +1,5 @@
 // Works out what the warehouse charges on a purchase, and how much tea that leaves money for.
-import ./sale { Money, Rate, Usd }
+import ./values { Money, Rate, Usd }
 
 // A rate's units are hundredths of a percent.
 const whole = 10_000

@@ -1,7 +1,9 @@
 // The most that each buyer's first choices could cost, however many instructions wait for each.
 import ./accounts { Choice }
 import ./brokerage { cents_with_brokerage }
-import ./sale { Count, Lot, Money, Price, Sale, Usd }
+import ./paperwork { Lot }
+import ./sale { Sale }
+import ./values { Count, Money, Price, Usd }
 
 // A ceiling stops here, since no spending limit is higher.
 const most_money: Money = Usd.units(Int.max_value())

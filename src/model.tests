@@ -1,10 +1,10 @@
 // Compares the results with those of a slow auctioneer, who calls out every price in turn and adds
 // up the receipts afresh for each question. It uses the real types, but none of the real rules.
 import random
+import ./paperwork { Buyer, GardenLimit, Instruction, Lot, LotPrice, Papers }
 import ./results { Purchase, Results, Sold, Unsold }
-import ./sale {
-  Buyer, GardenLimit, Instruction, Lot, LotPrice, Name, Papers, Price, Rate, Sale, Usd,
-}
+import ./sale { Sale }
+import ./values { Name, Price, Rate, Usd }
 
 const highest_cents = 12
 

@@ -1,5 +1,5 @@
 // Divides a lot's pallets among partners.
-import ./sale { Amount }
+import ./values { Amount }
 
 // Deals the pallets one at a time, in the partners' order, skipping anyone who has no more room.
 // Returns how many each partner gets.

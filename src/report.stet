@@ -1,7 +1,8 @@
 // Lays out an auction's results for people to read.
 import unicode { Align }
+import ./paperwork { Lot }
 import ./results { Results, Sold, Unfilled, Unsold }
-import ./sale { Lot, Usd }
+import ./values { Usd }
 
 pub fn text(results: Results) -> Text {
   [sold_table(results.sold), unsold_table(results.unsold), unfilled_table(results.unfilled)].join(

@@ -1,6 +1,6 @@
 import ./results { Purchase }
-import ./sale { Money, Price }
 import ./samples { lot }
+import ./values { Money, Price }
 
 // The words of each line of a table, without its title and headings.
 fn rows_of(printed: Str) -> List<List<Text>> {

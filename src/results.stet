@@ -5,7 +5,9 @@ import json { Json }
 import ./auction { cents_billed, cents_spent, lots_won, sacks_from }
 import ./balances { Balance }
 import ./bidding { Share, Verdict, sacks_won }
-import ./sale { Instruction, Lot, Money, Price, Sale }
+import ./paperwork { Instruction, Lot }
+import ./sale { Sale }
+import ./values { Money, Price }
 
 pub data Results { sold: List<Sold>, unsold: List<Unsold>, unfilled: List<Unfilled> }
 

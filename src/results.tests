@@ -1,5 +1,6 @@
-import ./sale { GardenLimit, Rate }
+import ./paperwork { GardenLimit }
 import ./samples { lot, milima, order, papers, with_rate, with_spending_limit }
+import ./values { Rate }
 
 test "the results name the buyers, the unsold lots and the unfilled instructions" {
   lots = [lot(11), lot(12, reserve: 2.60), lot(13, sacks: 200), lot(14)]

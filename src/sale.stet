@@ -1,161 +1,12 @@
-// What goes into an auction: the catalog, and the papers that buyers leave in advance.
+// Makes a sale from papers that agree with one another, and refuses any others.
 part sale_terms
 
-import json { Json }
+import json
+import ./mistakes { Mistake }
+import ./paperwork { Buyer, Instruction, Lot, Papers, Split }
 import ./places { Place }
 import ./spelling
-
-pub type Usd = Decimal(2)
-pub type Money = Usd where it >= 0, "can't be negative"
-
-// Dollars for one kilogram.
-pub type Price = Usd where it >= 0.01, "must be at least 0.01"
-
-// A percentage of what the tea costs.
-pub type Rate = Decimal(2) where 0 <= it <= 100, "must be from 0 to 100"
-
-pub type Amount = Int where it >= 0
-pub type Count = Int where it >= 1, "must be at least 1"
-pub type Name = Text where it.chars.any(spelling.is_visible), "can't be blank"
-
-pub data Lot {
-  number: Count,
-  garden: Name,
-  grade: Name,
-  sacks: Count,
-  kg_per_sack: Count,
-  sacks_per_pallet: Count = 20,
-  reserve: Price,
-}
-
-// Returns none if a pallet is only partly filled, since such a lot can't be split.
-pub fn Lot.whole_pallets(self) -> Count? {
-  if @sacks % @sacks_per_pallet == 0 { @sacks / @sacks_per_pallet } else { none }
-}
-
-pub data Buyer {
-  name: Name,
-  spending_limit: Money? = none,  // This covers all of the buyer's instructions together.
-  brokerage: Rate? = none,
-}
-
-// A buyer who has no rate pays for the tea alone.
-pub fn Buyer.rate(self) -> Rate { @brokerage else 0 }
-
-pub type Gardens = List<Name> where it.size > 0, "can't be empty: leave it out for any garden"
-pub type LotNumbers = List<Count> where it.size > 0, "can't be empty: leave it out for any lot"
-
-// A sale is refused unless this has at least one of its limits.
-pub data GardenLimit {
-  garden: Name,
-  max_price: Price? = none,
-  max_sacks: Count? = none,  // This covers the whole sale, and counts shares of split lots.
-}
-
-pub data LotPrice { lot: Count, max_price: Price }
-
-pub data Instruction {
-  id: Name,
-  buyer: Name,
-  grade: Name,
-  gardens: Gardens? = none,  // With none, any garden will do.
-  lots: LotNumbers? = none,  // With none, any lot will do.
-  max_lots: Count? = none,   // A share of a split lot counts as one.
-  sacks: Count,
-  max_price: Price,
-  budget: Money,
-  garden_limits: List<GardenLimit> = [],
-  lot_prices: List<LotPrice> = [],
-  first_choices: List<Count> = [],  // The numbers of the lots that it waits for, in any order.
-}
-
-// Whether the lot is tea of the kind that was asked for, whatever its size and price.
-pub fn Instruction.asks_for(self, lot: Lot) -> Bool {
-  claim result == @describes(lot)
-
-  if @grade != lot.grade { return false }
-  if @gardens is some(gardens) and not gardens.has(lot.garden) { return false }
-  if @lots is some(numbers) and not numbers.has(lot.number) { return false }
-  true
-}
-
-// The most that it would pay a kilo for this lot.
-pub fn Instruction.price_limit(self, lot: Lot) -> Price {
-  claim result == @valuation(lot)
-
-  @lot_prices.first_where(entry => entry.lot == lot.number)?.max_price
-    else @garden_limits.first_where(entry => entry.garden == lot.garden)?.max_price
-    else @max_price
-}
-
-// The ids of instructions whose buyers have agreed to divide lots.
-pub type Split = List<Name> where it.size >= 2, "needs at least two instructions"
-
-// A sale as it was written down. Lots are in selling order, and instructions in order of arrival.
-pub data Papers {
-  lots: List<Lot>,
-  buyers: List<Buyer>,
-  instructions: List<Instruction>,
-  splits: List<Split> = [],
-}
-
-pub Papers is Json
-
-pub type Mistake =
-  | repeated_lot(number: Int)
-  | repeated_buyer(name: Text)
-  | repeated_instruction(id: Text)
-  | unknown_buyer(instruction: Text, name: Text)
-  | unknown_lot(instruction: Text, number: Int)
-  | unsuitable_lot(instruction: Text, number: Int)
-  | unwanted_lot(instruction: Text, number: Int)
-  | repeated_lot_price(instruction: Text, number: Int)
-  | repeated_first_choice(instruction: Text, number: Int)
-  | repeated_garden_limit(instruction: Text, garden: Text)
-  | unwanted_garden(instruction: Text, garden: Text)
-  | empty_garden_limit(instruction: Text, garden: Text)
-  | respelled_garden(instruction: Text, first: Text, second: Text, places: (Place, Place))
-  | two_spellings(first: Text, second: Text, places: (Place, Place))
-  | unknown_partner(id: Text)
-  | same_buyer(first: Text, second: Text)
-  | different_grades(first: Text, second: Text)
-
-pub Mistake is Shown {
-  fn text(self) -> Text {
-    match self {
-      :repeated_lot(number) => "lot {number} is in the catalog twice"
-      :repeated_buyer(name) => "buyer \"{name}\" is listed twice"
-      :repeated_instruction(id) => "two instructions have the id \"{id}\""
-      :unknown_buyer(id, name) =>
-        "instruction \"{id}\" is from {spelling.quoted(name)}, who isn't a listed buyer"
-      :unknown_lot(id, number) =>
-        "instruction \"{id}\" names lot {number}, which isn't in the catalog"
-      :unsuitable_lot(id, number) =>
-        "instruction \"{id}\" names lot {number}, which is of another grade or garden"
-      :unwanted_lot(id, number) =>
-        "instruction \"{id}\" names lot {number}, which it doesn't ask for"
-      :repeated_lot_price(id, number) => "instruction \"{id}\" has lot {number} twice in lot_prices"
-      :repeated_first_choice(id, number) =>
-        "instruction \"{id}\" has lot {number} twice in first_choices"
-      :repeated_garden_limit(id, garden) =>
-        "instruction \"{id}\" has garden {spelling.quoted(garden)} twice in garden_limits"
-      :unwanted_garden(id, garden) =>
-        "instruction \"{id}\" limits garden {spelling.quoted(garden)}, which it doesn't ask for"
-      :empty_garden_limit(id, garden) =>
-        "instruction \"{id}\" has no max_price or max_sacks for garden {spelling.quoted(garden)}"
-      :respelled_garden(id, first, second, (here, there)) =>
-        "instruction \"{id}\" spells garden {spelling.quoted(first)} as {spelling.quoted(second)}"
-          + ", at {here} and {there}"
-      :two_spellings(first, second, (here, there)) =>
-        "{spelling.quoted(first)} is also spelled {spelling.quoted(second)}, at {here} and {there}"
-      :unknown_partner(id) => "a split names {spelling.quoted(id)}, which isn't an instruction"
-      :same_buyer(first, second) =>
-        "\"{first}\" and \"{second}\" can't split: they're from one buyer"
-      :different_grades(first, second) =>
-        "\"{first}\" and \"{second}\" can't split: their grades differ"
-    }
-  }
-}
+import ./values { Count, Name, Rate }
 
 // Papers that agree with one another. From here on, a buyer or an instruction is known by its
 // position in these lists.
@@ -188,9 +39,9 @@ pub fn Sale.new(papers: Papers) -> Sale fails Mistake {
   claim if succeeds { result.is_from(papers) }
 
   // The places that a refusal gives hold its spellings. The other checks each claim to give none.
-  claim if fails :two_spellings(first, second, both) { papers.has_spellings(first, second, both) }
+  claim if fails :two_spellings(first, second, both) { has_spellings(papers, first, second, both) }
   claim if fails :respelled_garden(id, first, second, both) {
-    papers.has_spellings(first, second, both) and papers.is_limit_of(id, both.1)
+    has_spellings(papers, first, second, both) and is_limit_of(papers, id, both.1)
   }
 
   Papers { lots, buyers, instructions, .. } = papers
@@ -258,26 +109,26 @@ fn mentions_of(names: [Name], place_of: pure fn(Size) -> Place) -> List<Mention>
 }
 
 fn buyer_mentions(papers: Papers) -> List<Mention> {
-  claim names_in(result) == papers.buyers.map(buyer => buyer.name) and papers.has_all(result)
+  claim names_in(result) == papers.buyers.map(buyer => buyer.name) and has_all(papers, result)
 
   mentions_of(papers.buyers.map(buyer => buyer.name), at => :buyer_name(at))
 }
 
 fn id_mentions(papers: Papers) -> List<Mention> {
-  claim names_in(result) == papers.instructions.map(each => each.id) and papers.has_all(result)
+  claim names_in(result) == papers.instructions.map(each => each.id) and has_all(papers, result)
 
   mentions_of(papers.instructions.map(each => each.id), at => :instruction_id(at))
 }
 
 fn grade_mentions(papers: Papers) -> List<Mention> {
-  claim names_in(result) == grades_in(papers.lots, papers.instructions) and papers.has_all(result)
+  claim names_in(result) == grades_in(papers.lots, papers.instructions) and has_all(papers, result)
 
   mentions_of(papers.lots.map(lot => lot.grade), at => :lot_grade(at))
     + mentions_of(papers.instructions.map(each => each.grade), at => :instruction_grade(at))
 }
 
 fn garden_mentions(papers: Papers) -> List<Mention> {
-  claim names_in(result) == gardens_in(papers.lots, papers.instructions) and papers.has_all(result)
+  claim names_in(result) == gardens_in(papers.lots, papers.instructions) and has_all(papers, result)
 
   var mentions = mentions_of(papers.lots.map(lot => lot.garden), at => :lot_garden(at))
   for at, instruction in papers.instructions {
@@ -289,7 +140,7 @@ fn garden_mentions(papers: Papers) -> List<Mention> {
 }
 
 fn limit_mentions(papers: Papers) -> List<Mention> {
-  claim names_in(result) == limited_gardens_in(papers.instructions) and papers.has_all(result)
+  claim names_in(result) == limited_gardens_in(papers.instructions) and has_all(papers, result)
 
   var mentions = List<Mention>()
   for at, instruction in papers.instructions {
@@ -306,9 +157,9 @@ fn check_garden_spellings(papers: Papers) fails Mistake {
   claim succeeds == have_one_spelling(
     gardens_in(papers.lots, papers.instructions) + limited_gardens_in(papers.instructions)
   )
-  claim if fails :two_spellings(first, second, both) { papers.has_spellings(first, second, both) }
+  claim if fails :two_spellings(first, second, both) { has_spellings(papers, first, second, both) }
   claim if fails :respelled_garden(id, first, second, both) {
-    papers.has_spellings(first, second, both) and papers.is_limit_of(id, both.1)
+    has_spellings(papers, first, second, both) and is_limit_of(papers, id, both.1)
   }
 
   check_spellings(garden_mentions(papers) + limit_mentions(papers)) catch mistake {
@@ -355,7 +206,7 @@ fn check_spellings(mentions: [Mention]) fails Mistake {
 fn check_named_lots(lots: [Lot], instructions: [Instruction]) fails Mistake {
   claim never fails :two_spellings(_, _, _) | :respelled_garden(_, _, _, _)
   claim if are_distinct(lots.map(lot => lot.number)) {
-    succeeds == every each in instructions { each.names_only_suitable(lots) }
+    succeeds == every each in instructions { names_only_suitable(each, lots) }
   }
 
   catalog = Map.of(lots, lot => (lot.number, lot))
@@ -371,7 +222,7 @@ fn check_named_lots(lots: [Lot], instructions: [Instruction]) fails Mistake {
 fn check_preferred_lots(lots: [Lot], instructions: [Instruction]) fails Mistake {
   claim never fails :two_spellings(_, _, _) | :respelled_garden(_, _, _, _)
   claim if are_distinct(lots.map(lot => lot.number)) {
-    succeeds == every each in instructions { each.has_sound_lot_lists(lots) }
+    succeeds == every each in instructions { has_sound_lot_lists(each, lots) }
   }
 
   catalog = Map.of(lots, lot => (lot.number, lot))
@@ -383,7 +234,7 @@ fn check_preferred_lots(lots: [Lot], instructions: [Instruction]) fails Mistake 
 
     numbers = priced + first_choices
     for at, number in numbers {
-      invariant instruction.describes_all(lots, numbers[..at])
+      invariant describes_all(instruction, lots, numbers[..at])
 
       lot = catalog.get(number) else fail :unknown_lot(id, number)
       if not instruction.asks_for(lot) { fail :unwanted_lot(id, number) }
@@ -393,7 +244,7 @@ fn check_preferred_lots(lots: [Lot], instructions: [Instruction]) fails Mistake 
 
 fn check_garden_limits(instructions: [Instruction]) fails Mistake {
   claim never fails :two_spellings(_, _, _) | :respelled_garden(_, _, _, _)
-  claim succeeds == every each in instructions { each.has_sound_garden_limits() }
+  claim succeeds == every each in instructions { has_sound_garden_limits(each) }
 
   for instruction in instructions {
     Instruction { id, gardens, garden_limits, .. } = instruction

@@ -1,14 +1,6 @@
 import unicode
+import ./paperwork { GardenLimit, LotPrice }
 import ./samples { lot, milima, order, papers }
-
-test "an instruction asks for its grade, from any of its gardens" {
-  anywhere = order("A1", 3.00)
-  choosy = Instruction { ..anywhere, gardens: ["Milima", "Kangaita"] }
-  elsewhere = Lot { ..lot(1), garden: "Gitugi" }
-  expect anywhere.asks_for(elsewhere) and choosy.asks_for(lot(1))
-  expect not choosy.asks_for(elsewhere)
-  expect not anywhere.asks_for(Lot { ..lot(1), grade: "BP1" })
-}
 
 test "each instruction is traced to its buyer" {
   expect Sale.new(papers([], [order("C1", 3.00), order("A1", 3.00)])).buyer_of == [2, 0]
@@ -57,11 +49,6 @@ test "a difference that nobody can see doesn't make another grade or buyer" {
 test "an instruction that's entered twice is refused, even with a stray space in its id" {
   twice = papers([lot(1), lot(2)], [order("A1", 3.00), order("A1 ", 3.00)])
   expect Sale.new(twice) fails :two_spellings("A1", "A1 ", _)
-}
-
-test "a name with nothing to see is blank" {
-  expect Name.of(each("", " ", "\u{0}", "\u{a0}", "\u{200b}", "\u{200e}", "\u{ad} \u{3164}"))
-    is none
 }
 
 // Each pair of places where the papers can have the same name.
@@ -242,11 +229,6 @@ test "a named lot has to be in the catalog, and be the tea that's asked for" {
 
   dust = Lot { ..lot(2), grade: "D1" }
   expect Sale.new(papers([lot(1), dust], [either])) fails :unsuitable_lot("A1", 2)
-}
-
-test "only a lot of full pallets has a count of them" {
-  expect lot(1, 60).whole_pallets() == 3
-  expect lot(1, each(10, 61)).whole_pallets() is none
 }
 
 test "a split joins different buyers' instructions for one grade" {

@@ -1,24 +1,6 @@
 // The terms in which the claims about the papers are written. None of this runs.
 part of sale
 
-// The tea that an instruction is for. The claims use this and the code uses `asks_for`, so that one
-// slip can't change both.
-pub spec fn Instruction.describes(self, lot: Lot) -> Bool {
-  lot.grade == @grade
-    and (if @gardens is some(gardens) { gardens.has(lot.garden) })
-    and (if @lots is some(numbers) { numbers.has(lot.number) })
-}
-
-// An instruction's price limit for a lot. The claims use this, and the code uses `price_limit`.
-pub spec fn Instruction.valuation(self, lot: Lot) -> Price {
-  if @lot_prices.find_where(entry => entry.lot == lot.number) is some(at) {
-    return @lot_prices[at].max_price
-  }
-
-  at = @garden_limits.find_where(entry => entry.garden == lot.garden) else return @max_price
-  @garden_limits[at].max_price else @max_price
-}
-
 // The rate that an instruction's purchases are charged at. The claims use this, and the code uses
 // `Buyer.rate`.
 pub spec fn Sale.rate_for(self, at: Int) -> Rate {
@@ -62,9 +44,9 @@ spec fn is_in_order(papers: Papers) -> Bool {
     and have_one_spelling(instructions.map(each => each.id))
     and have_one_spelling(grades_in(lots, instructions))
     and have_one_spelling(gardens_in(lots, instructions) + limited_gardens_in(instructions))
-    and (every each in instructions { each.names_only_suitable(lots) })
-    and (every each in instructions { each.has_sound_lot_lists(lots) })
-    and (every each in instructions { each.has_sound_garden_limits() })
+    and (every each in instructions { names_only_suitable(each, lots) })
+    and (every each in instructions { has_sound_lot_lists(each, lots) })
+    and (every each in instructions { has_sound_garden_limits(each) })
     and (every each in instructions { buyers.any(buyer => buyer.name == each.buyer) })
     and every ids in splits { can_split(instructions, ids) }
 }
@@ -77,22 +59,14 @@ spec fn gardens_in(lots: [Lot], instructions: [Instruction]) -> [Name] {
   lots.map(lot => lot.garden) + instructions.flat_map(each => each.named_gardens())
 }
 
-pub spec fn Instruction.named_gardens(self) -> [Name] {
-  if @gardens is some(gardens) { gardens } else { [] }
-}
-
 spec fn limited_gardens_in(instructions: [Instruction]) -> [Name] {
   instructions.flat_map(each => each.limited_gardens())
 }
 
-pub spec fn Instruction.limited_gardens(self) -> [Name] {
-  @garden_limits.map(entry => entry.garden)
-}
-
-spec fn Instruction.has_sound_garden_limits(self) -> Bool {
-  are_distinct(@limited_gardens()) and every entry in @garden_limits {
+spec fn has_sound_garden_limits(instruction: Instruction) -> Bool {
+  are_distinct(instruction.limited_gardens()) and every entry in instruction.garden_limits {
     (entry.max_price is not none or entry.max_sacks is not none)
-      and if @gardens is some(gardens) { gardens.has(entry.garden) }
+      and if instruction.gardens is some(gardens) { gardens.has(entry.garden) }
   }
 }
 
@@ -109,48 +83,52 @@ spec fn are_two_spellings(first: Text, second: Text) -> Bool {
 }
 
 // What a clerk would find at this place, or none if the papers have no such place.
-spec fn Papers.name_at(self, place: Place) -> Name? {
+spec fn name_at(papers: Papers, place: Place) -> Name? {
   match place {
-    :lot_garden(at) => @lots.get(at)?.garden
-    :lot_grade(at) => @lots.get(at)?.grade
-    :buyer_name(at) => @buyers.get(at)?.name
-    :instruction_id(at) => @instructions.get(at)?.id
-    :instruction_grade(at) => @instructions.get(at)?.grade
-    :wanted_garden(at, entry) => (try @instructions.get(at)).named_gardens().get(entry)
-    :limited_garden(at, entry) => (try @instructions.get(at)).garden_limits.get(entry)?.garden
+    :lot_garden(at) => papers.lots.get(at)?.garden
+    :lot_grade(at) => papers.lots.get(at)?.grade
+    :buyer_name(at) => papers.buyers.get(at)?.name
+    :instruction_id(at) => papers.instructions.get(at)?.id
+    :instruction_grade(at) => papers.instructions.get(at)?.grade
+    :wanted_garden(at, entry) => (try papers.instructions.get(at)).named_gardens().get(entry)
+    :limited_garden(at, entry) => (try papers.instructions.get(at)).garden_limits.get(entry)?.garden
   }
 }
 
-spec fn Papers.has_all(self, mentions: [Mention]) -> Bool {
-  every mention in mentions { @name_at(mention.place) == mention.name }
+spec fn has_all(papers: Papers, mentions: [Mention]) -> Bool {
+  every mention in mentions { name_at(papers, mention.place) == mention.name }
 }
 
 spec fn names_in(mentions: [Mention]) -> [Name] { mentions.map(mention => mention.name) }
 
 // These are two spellings of one name, and each is written at its place.
-spec fn Papers.has_spellings(self, first: Text, second: Text, both: (Place, Place)) -> Bool {
-  are_two_spellings(first, second) and @name_at(both.0) == first and @name_at(both.1) == second
+spec fn has_spellings(papers: Papers, first: Text, second: Text, both: (Place, Place)) -> Bool {
+  are_two_spellings(first, second)
+    and name_at(papers, both.0) == first
+    and name_at(papers, both.1) == second
 }
 
 // Whether the place is in the `garden_limits` of the instruction with this id.
-spec fn Papers.is_limit_of(self, id: Text, place: Place) -> Bool {
-  place is :limited_garden(at, _) and @name_at(:instruction_id(at)) == id
+spec fn is_limit_of(papers: Papers, id: Text, place: Place) -> Bool {
+  place is :limited_garden(at, _) and name_at(papers, :instruction_id(at)) == id
 }
 
-spec fn Instruction.names_only_suitable(self, catalog: [Lot]) -> Bool {
-  numbers = @lots else return true
-  @describes_all(catalog, numbers)
+spec fn names_only_suitable(instruction: Instruction, catalog: [Lot]) -> Bool {
+  numbers = instruction.lots else return true
+  describes_all(instruction, catalog, numbers)
 }
 
-spec fn Instruction.has_sound_lot_lists(self, catalog: [Lot]) -> Bool {
-  priced = @lot_prices.map(entry => entry.lot)
+spec fn has_sound_lot_lists(instruction: Instruction, catalog: [Lot]) -> Bool {
+  priced = instruction.lot_prices.map(entry => entry.lot)
   are_distinct(priced)
-    and are_distinct(@first_choices)
-    and @describes_all(catalog, priced + @first_choices)
+    and are_distinct(instruction.first_choices)
+    and describes_all(instruction, catalog, priced + instruction.first_choices)
 }
 
-spec fn Instruction.describes_all(self, catalog: [Lot], numbers: [Count]) -> Bool {
-  every number in numbers { catalog.any(lot => lot.number == number and @describes(lot)) }
+spec fn describes_all(instruction: Instruction, catalog: [Lot], numbers: [Count]) -> Bool {
+  every number in numbers {
+    catalog.any(lot => lot.number == number and instruction.describes(lot))
+  }
 }
 
 // The ids are those of instructions for one grade, each from a different buyer.

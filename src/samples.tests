@@ -1,5 +1,6 @@
 // Short ways to write papers in tests.
-import ./sale { Buyer, Count, Instruction, Lot, Money, Name, Papers, Price, Rate, Split }
+import ./paperwork { Buyer, Instruction, Lot, Papers, Split }
+import ./values { Count, Money, Name, Price, Rate }
 
 // A sack weighs 50 kg, so 40 sacks at $2.00 cost $4,000.
 pub fn lot(number: Count, sacks: Count = 40, reserve: Price = 2.00) -> Lot {

@@ -1,7 +1,9 @@
 // Finds the grades and gardens that instructions ask for in vain. They don't refuse a sale, since a
 // name may be right and just have no lots this time.
-import ./sale { Instruction, Lot, Name, Sale }
+import ./paperwork { Instruction, Lot }
+import ./sale { Sale }
 import ./spelling
+import ./values { Name }
 
 pub type Warning =
   | unknown_grade(instruction: Text, name: Text)

@@ -1,4 +1,4 @@
-import ./sale { GardenLimit }
+import ./paperwork { GardenLimit }
 import ./samples { lot, order, papers }
 
 fn asking(id: Name, grade: Name, gardens: [Name]) -> Instruction {

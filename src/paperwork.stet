@@ -103,7 +103,7 @@ pub spec fn Instruction.valuation(self, lot: Lot) -> Price {
   @garden_limits[at].max_price else @max_price
 }
 
-pub spec fn Instruction.named_gardens(self) -> [Name] {
+pub spec fn Instruction.wanted_gardens(self) -> [Name] {
   if @gardens is some(gardens) { gardens } else { [] }
 }
 

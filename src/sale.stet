@@ -4,8 +4,8 @@ part sale_terms
 import json
 import ./mistakes { Mistake }
 import ./paperwork { Buyer, Instruction, Lot, Papers, Split }
-import ./places { Place }
-import ./spelling
+import ./places { Mention, Place, gardens_in, grades_in, has_all, name_at, names_in }
+import ./spelling { are_two_spellings, have_one_spelling }
 import ./values { Count, Name, Rate }
 
 // Papers that agree with one another. From here on, a buyer or an instruction is known by its
@@ -37,19 +37,14 @@ pub type Sale {
 pub fn Sale.new(papers: Papers) -> Sale fails Mistake {
   claim succeeds == is_in_order(papers)
   claim if succeeds { result.is_from(papers) }
-
-  // The places that a refusal gives hold its spellings. The other checks each claim to give none.
-  claim if fails :two_spellings(first, second, both) { has_spellings(papers, first, second, both) }
-  claim if fails :respelled_garden(id, first, second, both) {
-    has_spellings(papers, first, second, both) and is_limit_of(papers, id, both.1)
-  }
+  claim if fails Mistake(mistake) { has_true_places(papers, mistake) }
 
   Papers { lots, buyers, instructions, .. } = papers
   check_repeats(papers)
-  check_spellings(buyer_mentions(papers))
-  check_spellings(id_mentions(papers))
-  check_spellings(grade_mentions(papers))
-  check_garden_spellings(papers)
+  check_spellings(papers, places.buyer_mentions(papers))
+  check_spellings(papers, places.id_mentions(papers))
+  check_spellings(papers, places.grade_mentions(papers))
+  check_spellings(papers, places.garden_mentions(papers))
   check_named_lots(lots, instructions)
   check_preferred_lots(lots, instructions)
   check_garden_limits(instructions)
@@ -71,7 +66,6 @@ pub fn Sale.from_json(source: [u8]) -> Sale fails Mistake | json.Error {
 }
 
 fn check_repeats(papers: Papers) fails Mistake {
-  claim never fails :two_spellings(_, _, _) | :respelled_garden(_, _, _, _)
   claim succeeds == has_no_repeats(papers.lots, papers.buyers, papers.instructions)
 
   var numbers = Set<Int>(), names = Set<Text>(), ids = Set<Text>()
@@ -101,110 +95,33 @@ fn check_repeats(papers: Papers) fails Mistake {
   }
 }
 
-// A name, and one place where it's written.
-data Mention { name: Name, place: Place }
-
-fn mentions_of(names: [Name], place_of: pure fn(Size) -> Place) -> List<Mention> {
-  List.filled_by(names.size, at => Mention { name: names[at], place: place_of(at) })
-}
-
-fn buyer_mentions(papers: Papers) -> List<Mention> {
-  claim names_in(result) == papers.buyers.map(buyer => buyer.name) and has_all(papers, result)
-
-  mentions_of(papers.buyers.map(buyer => buyer.name), at => :buyer_name(at))
-}
-
-fn id_mentions(papers: Papers) -> List<Mention> {
-  claim names_in(result) == papers.instructions.map(each => each.id) and has_all(papers, result)
-
-  mentions_of(papers.instructions.map(each => each.id), at => :instruction_id(at))
-}
-
-fn grade_mentions(papers: Papers) -> List<Mention> {
-  claim names_in(result) == grades_in(papers.lots, papers.instructions) and has_all(papers, result)
-
-  mentions_of(papers.lots.map(lot => lot.grade), at => :lot_grade(at))
-    + mentions_of(papers.instructions.map(each => each.grade), at => :instruction_grade(at))
-}
-
-fn garden_mentions(papers: Papers) -> List<Mention> {
-  claim names_in(result) == gardens_in(papers.lots, papers.instructions) and has_all(papers, result)
-
-  var mentions = mentions_of(papers.lots.map(lot => lot.garden), at => :lot_garden(at))
-  for at, instruction in papers.instructions {
-    gardens = instruction.gardens else continue
-    mentions += mentions_of(gardens, entry => :wanted_garden(at, entry))
-  }
-
-  mentions
-}
-
-fn limit_mentions(papers: Papers) -> List<Mention> {
-  claim names_in(result) == limited_gardens_in(papers.instructions) and has_all(papers, result)
-
-  var mentions = List<Mention>()
-  for at, instruction in papers.instructions {
-    gardens = instruction.garden_limits.map(limit => limit.garden)
-    mentions += mentions_of(gardens, entry => :limited_garden(at, entry))
-  }
-
-  mentions
-}
-
-// A second spelling in `garden_limits` is put down to its instruction, unless the catalog has it
-// too.
-fn check_garden_spellings(papers: Papers) fails Mistake {
-  claim succeeds == have_one_spelling(
-    gardens_in(papers.lots, papers.instructions) + limited_gardens_in(papers.instructions)
-  )
-  claim if fails :two_spellings(first, second, both) { has_spellings(papers, first, second, both) }
-  claim if fails :respelled_garden(id, first, second, both) {
-    has_spellings(papers, first, second, both) and is_limit_of(papers, id, both.1)
-  }
-
-  check_spellings(garden_mentions(papers) + limit_mentions(papers)) catch mistake {
-    if mistake is :two_spellings(first, second, (here, _))
-        and papers.lots.all(lot => lot.garden != second) {
-      for at, each in papers.instructions {
-        entry = each.garden_limits.find_where(limit => limit.garden == second) else continue
-        fail :respelled_garden(each.id, first, second, (here, :limited_garden(at, entry)))
-      }
-    }
-
-    fail mistake
-  }
-}
-
 // Names are compared exactly, so an order for "pf1" would silently miss every lot of "PF1".
-fn check_spellings(mentions: [Mention]) fails Mistake {
+fn check_spellings(papers: Papers, mentions: [Mention]) fails Mistake {
+  proved require has_all(papers, mentions)
   claim succeeds == have_one_spelling(names_in(mentions))
-  claim if fails Mistake(mistake) {
-    mistake is :two_spellings(first, second, (here, there))
-      and are_two_spellings(first, second)
-      and mentions.any(each => each.name == first and each.place == here)
-      and mentions.any(each => each.name == second and each.place == there)
+  claim if fails Mistake(mistake) { has_true_places(papers, mistake) }
+
+  (earlier, later) = spelling.find_two_spellings(mentions.map(each => each.name)) else return
+  first = mentions[earlier]
+  second = mention_to_blame(mentions, mentions[later])
+  both = (first.place, second.place)
+  if second.place is :limited_garden(at, _) {
+    fail :respelled_garden(papers.instructions[at].id, first.name, second.name, both)
   }
 
-  var earliest = Map<Text, Mention>()
-  for at, mention in mentions {
-    invariant every seen in mentions[..at] {
-      earliest.get(spelling.key(seen.name))?.name == seen.name
-    }
+  fail :two_spellings(first.name, second.name, both)
+}
 
-    invariant every key, kept in earliest {
-      any seen in mentions[..at] { seen == kept and spelling.key(seen.name) == key }
-    }
-
-    first = earliest.get_or_insert(spelling.key(mention.name), mention)
-    if first.name != mention.name {
-      fail :two_spellings(first.name, mention.name, (first.place, mention.place))
-    }
-  }
+// A second spelling may be written several times. A refusal gives the first of its places, but only
+// gives one in `gardens` if neither the catalog nor any `garden_limits` has that spelling.
+fn mention_to_blame(mentions: [Mention], earliest: Mention) -> Mention {
+  mentions.first_where(
+    each => each.name == earliest.name and each.place is not :wanted_garden(_, _)
+  ) else earliest
 }
 
 // A mistyped number would otherwise lose the buyer a bid, and nobody would know why.
 fn check_named_lots(lots: [Lot], instructions: [Instruction]) fails Mistake {
-  claim never fails :two_spellings(_, _, _) | :respelled_garden(_, _, _, _)
   claim if are_distinct(lots.map(lot => lot.number)) {
     succeeds == every each in instructions { names_only_suitable(each, lots) }
   }
@@ -220,7 +137,6 @@ fn check_named_lots(lots: [Lot], instructions: [Instruction]) fails Mistake {
 }
 
 fn check_preferred_lots(lots: [Lot], instructions: [Instruction]) fails Mistake {
-  claim never fails :two_spellings(_, _, _) | :respelled_garden(_, _, _, _)
   claim if are_distinct(lots.map(lot => lot.number)) {
     succeeds == every each in instructions { has_sound_lot_lists(each, lots) }
   }
@@ -243,7 +159,6 @@ fn check_preferred_lots(lots: [Lot], instructions: [Instruction]) fails Mistake 
 }
 
 fn check_garden_limits(instructions: [Instruction]) fails Mistake {
-  claim never fails :two_spellings(_, _, _) | :respelled_garden(_, _, _, _)
   claim succeeds == every each in instructions { has_sound_garden_limits(each) }
 
   for instruction in instructions {
@@ -276,7 +191,6 @@ fn find_repeat<T: Key + Copy + Owned>(items: [T]) -> T? {
 }
 
 fn find_buyers(buyers: [Buyer], instructions: [Instruction]) -> List<Size> fails Mistake {
-  claim never fails :two_spellings(_, _, _) | :respelled_garden(_, _, _, _)
   claim if succeeds {
     result.size == instructions.size and every at, buyer in result {
       buyer < buyers.size and buyers[buyer].name == instructions[at].buyer
@@ -296,7 +210,6 @@ fn find_buyers(buyers: [Buyer], instructions: [Instruction]) -> List<Size> fails
 }
 
 fn find_partners(instructions: [Instruction], ids: [Name]) -> List<Size> fails Mistake {
-  claim never fails :two_spellings(_, _, _) | :respelled_garden(_, _, _, _)
   claim if succeeds {
     are_positions_of(instructions, result, ids) and every j in 0..result.size {
       every i in 0..j {

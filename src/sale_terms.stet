@@ -42,25 +42,13 @@ spec fn is_in_order(papers: Papers) -> Bool {
   has_no_repeats(lots, buyers, instructions)
     and have_one_spelling(buyers.map(buyer => buyer.name))
     and have_one_spelling(instructions.map(each => each.id))
-    and have_one_spelling(grades_in(lots, instructions))
-    and have_one_spelling(gardens_in(lots, instructions) + limited_gardens_in(instructions))
+    and have_one_spelling(grades_in(papers))
+    and have_one_spelling(gardens_in(papers))
     and (every each in instructions { names_only_suitable(each, lots) })
     and (every each in instructions { has_sound_lot_lists(each, lots) })
     and (every each in instructions { has_sound_garden_limits(each) })
     and (every each in instructions { buyers.any(buyer => buyer.name == each.buyer) })
     and every ids in splits { can_split(instructions, ids) }
-}
-
-spec fn grades_in(lots: [Lot], instructions: [Instruction]) -> [Name] {
-  lots.map(lot => lot.grade) + instructions.map(each => each.grade)
-}
-
-spec fn gardens_in(lots: [Lot], instructions: [Instruction]) -> [Name] {
-  lots.map(lot => lot.garden) + instructions.flat_map(each => each.named_gardens())
-}
-
-spec fn limited_gardens_in(instructions: [Instruction]) -> [Name] {
-  instructions.flat_map(each => each.limited_gardens())
 }
 
 spec fn has_sound_garden_limits(instruction: Instruction) -> Bool {
@@ -70,36 +58,15 @@ spec fn has_sound_garden_limits(instruction: Instruction) -> Bool {
   }
 }
 
-spec fn have_one_spelling(names: [Name]) -> Bool {
-  every first in names {
-    every second in names {
-      first == second or spelling.key(first) != spelling.key(second)
-    }
+// If the mistake gives any places, they hold its spellings.
+spec fn has_true_places(papers: Papers, mistake: Mistake) -> Bool {
+  match mistake {
+    :two_spellings(first, second, both) => has_spellings(papers, first, second, both)
+    :respelled_garden(id, first, second, both) =>
+      has_spellings(papers, first, second, both) and is_limit_of(papers, id, both.1)
+    else => true
   }
 }
-
-spec fn are_two_spellings(first: Text, second: Text) -> Bool {
-  first != second and spelling.key(first) == spelling.key(second)
-}
-
-// What a clerk would find at this place, or none if the papers have no such place.
-spec fn name_at(papers: Papers, place: Place) -> Name? {
-  match place {
-    :lot_garden(at) => papers.lots.get(at)?.garden
-    :lot_grade(at) => papers.lots.get(at)?.grade
-    :buyer_name(at) => papers.buyers.get(at)?.name
-    :instruction_id(at) => papers.instructions.get(at)?.id
-    :instruction_grade(at) => papers.instructions.get(at)?.grade
-    :wanted_garden(at, entry) => (try papers.instructions.get(at)).named_gardens().get(entry)
-    :limited_garden(at, entry) => (try papers.instructions.get(at)).garden_limits.get(entry)?.garden
-  }
-}
-
-spec fn has_all(papers: Papers, mentions: [Mention]) -> Bool {
-  every mention in mentions { name_at(papers, mention.place) == mention.name }
-}
-
-spec fn names_in(mentions: [Mention]) -> [Name] { mentions.map(mention => mention.name) }
 
 // These are two spellings of one name, and each is written at its place.
 spec fn has_spellings(papers: Papers, first: Text, second: Text, both: (Place, Place)) -> Bool {

@@ -53,6 +53,28 @@ pub fn key(name: Str) -> Text {
   unicode.words(plain).join(" ")
 }
 
+// Finds the first name that's another spelling of an earlier one, and returns the position where
+// each spelling is first written.
+pub fn find_two_spellings(names: [Text]) -> (Size, Size)? {
+  claim (result is none) == have_one_spelling(names)
+  claim if result is some((earlier, later)) {
+    earlier < later < names.size and are_two_spellings(names[earlier], names[later])
+  }
+
+  var earliest = Map<Text, Size>()
+  for at, name in names {
+    invariant every kept, first in earliest { first < at and key(names[first]) == kept }
+    invariant every seen in names[..at] {
+      earliest.get(key(seen)) is some(first) and names[first] == seen
+    }
+
+    earlier = earliest.get_or_insert(key(name), at)
+    if names[earlier] != name { return (earlier, at) }
+  }
+
+  none
+}
+
 // Quotes a name for a message, with the code of each character that a reader would miss.
 pub fn quoted(name: Str) -> Text {
   var shown = ""
@@ -65,4 +87,14 @@ pub fn quoted(name: Str) -> Text {
   }
 
   "\"{shown}\""
+}
+
+pub spec fn have_one_spelling(names: [Text]) -> Bool {
+  every first in names {
+    every second in names { first == second or key(first) != key(second) }
+  }
+}
+
+pub spec fn are_two_spellings(first: Text, second: Text) -> Bool {
+  first != second and key(first) == key(second)
 }

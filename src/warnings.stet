@@ -55,7 +55,7 @@ pub fn find(sale: Sale) -> List<Warning> {
 // The grade comes first, then `gardens` and then `garden_limits`, as written.
 spec fn warnings_due(lots: [Lot], instruction: Instruction) -> [Warning] {
   Instruction { id, grade, .. } = instruction
-  for_gardens = gardens_due(lots, id, instruction.named_gardens() + instruction.limited_gardens())
+  for_gardens = gardens_due(lots, id, instruction.wanted_gardens() + instruction.limited_gardens())
   if lots.any(lot => lot.grade == grade) { return for_gardens }
   [Warning.unknown_grade(id, grade)] + for_gardens
 }

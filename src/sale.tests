@@ -1,6 +1,9 @@
 import unicode
 import ./paperwork { GardenLimit, LotPrice }
+import ./places { Place }
 import ./samples { lot, milima, order, papers }
+import ./spelling
+import ./values { Count }
 
 test "each instruction is traced to its buyer" {
   expect Sale.new(papers([], [order("C1", 3.00), order("A1", 3.00)])).buyer_of == [2, 0]

@@ -14,10 +14,22 @@ pub data Outcome {
   balances: List<Balance>,  // One for each instruction.
 }
 
+// What everyone has left. An instruction and its buyer each have a limit on money, and a bid has to
+// fit both.
+// - A balance is the sacks, lots and budget that an instruction hasn't used yet.
+// - Its spare is what remains of that once some is set aside for its later first choices.
+// - An account holds an instruction's balance, those choices and its spare.
+// - An allowance is what a buyer has left of their spending limit.
+// - A ceiling is the most that a buyer's later first choices could cost, counting each lot once.
+// - A spare allowance is what remains of an allowance once some is held back. That's the money that
+//   the buyer's accounts have set aside, or their ceiling if that's less.
+//
+// An instruction bids with the balance and the allowance on its own first choices, and with the two
+// spares on any other lot.
 type Ledger {
   accounts: List<Account>,   // One for each instruction.
-  allowances: List<Money?>,  // What each buyer may still spend, if they set a limit.
-  ceilings: Ceilings,        // The most of that which is held back for their first choices.
+  allowances: List<Money?>,  // One for each buyer, which is none if they set no limit.
+  ceilings: Ceilings,
 }
 
 fn Ledger.new(sale: Sale) -> Ledger {
@@ -43,29 +55,26 @@ fn Ledger.release(edit self, sale: Sale, position: Size) {
   }
 }
 
-// What each buyer may still spend without the money that their instructions have set aside, up to
-// their ceiling. Several instructions may wait for one lot, but it can only be bought once.
-fn Ledger.spare_allowances(self, sale: Sale) -> List<Money?> {
+// Adds up the money that each buyer's accounts have set aside, but only as far as their ceiling.
+// Several instructions may wait for one lot, but it can only be bought once.
+fn Ledger.held_back(self, sale: Sale) -> List<Money> {
   proved require @is_for(sale)
-  claim result.size == @allowances.size and every buyer, left in @allowances {
-    result[buyer]?.units == rest_of(left?.units, @cents_held_back(sale, buyer, @accounts.size))
+  claim result.size == sale.buyers.size and every buyer, total in result {
+    total.units == @cents_held_back(sale, buyer, @accounts.size)
   }
 
-  var spare = @allowances
+  var totals: List<Money> = List.filled(sale.buyers.size, 0)
   for at, account in @accounts {
-    invariant spare.size == @allowances.size and every buyer, left in @allowances {
-      spare[buyer]?.units == rest_of(left?.units, @cents_held_back(sale, buyer, at))
-    }
+    invariant totals.size == sale.buyers.size
+      and every buyer, total in totals { total.units == @cents_held_back(sale, buyer, at) }
 
     if account.choices.is_empty() { continue }
     buyer = sale.buyer_of[at]
-    if @allowances[buyer] is some(allowance) and edit spare[buyer] is some(left) {
-      left -= min(left, account.balance.budget - account.spare.budget)
-      left = max(left, allowance - @ceilings.by_buyer[buyer])
-    }
+    set_aside = account.balance.budget - account.spare.budget
+    totals[buyer] += min(set_aside, @ceilings.by_buyer[buyer] - totals[buyer])
   }
 
-  spare
+  totals
 }
 
 fn Ledger.bidders(self, sale: Sale, lot: Lot, earlier: ProofOnly<List<Verdict>>) -> List<Bidder> {
@@ -76,7 +85,7 @@ fn Ledger.bidders(self, sale: Sale, lot: Lot, earlier: ProofOnly<List<Verdict>>)
   claim every at, bidder in result { @backs(sale, lot, at, bidder) }
   claim every at, bidder in result { holds_back_no_more_than_needed(sale, earlier, at, bidder) }
 
-  spare = @spare_allowances(sale)
+  held_back = @held_back(sale)
   prove every at, account in @accounts {
     account.balance.caps == balance_after(sale, earlier, at).caps
   }
@@ -88,15 +97,15 @@ fn Ledger.bidders(self, sale: Sale, lot: Lot, earlier: ProofOnly<List<Verdict>>)
   }
 
   prove every at in 0..@accounts.size {
-    @bidder(sale, spare, at, lot) == bidder_after(sale, earlier, lot, at)
+    @bidder(sale, held_back, at, lot) == bidder_after(sale, earlier, lot, at)
   }
 
-  List.filled_by(sale.instructions.size, at => @bidder(sale, spare, at, lot))
+  List.filled_by(sale.instructions.size, at => @bidder(sale, held_back, at, lot))
 }
 
-fn Ledger.bidder(self, sale: Sale, spare_allowances: [Money?], at: Size, lot: Lot) -> Bidder {
+fn Ledger.bidder(self, sale: Sale, held_back: [Money], at: Size, lot: Lot) -> Bidder {
   proved require @is_for(sale) and at < sale.instructions.size
-  proved require spare_allowances.size == sale.buyers.size
+  proved require held_back.size == sale.buyers.size
 
   instruction = sale.instructions[at]
   buyer = sale.buyer_of[at]
@@ -112,7 +121,8 @@ fn Ledger.bidder(self, sale: Sale, spare_allowances: [Money?], at: Size, lot: Lo
   if instruction.first_choices.has(lot.number) {
     bidder_with(instruction, buyer, rate, lot, @accounts[at].balance, @allowances[buyer])
   } else {
-    bidder_with(instruction, buyer, rate, lot, @accounts[at].spare, spare_allowances[buyer])
+    spare_allowance = @allowances[buyer].map(left => max(left - held_back[buyer], 0))
+    bidder_with(instruction, buyer, rate, lot, @accounts[at].spare, spare_allowance)
   }
 }
 

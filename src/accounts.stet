@@ -53,18 +53,19 @@ fn set_aside(balance: Balance, choices: [Choice]) -> Balance {
   for choice in choices {
     sacks = min(choice.lot.sacks, spare.room_for(choice.lot.garden))
     if sacks > 0 {
-      spare.spend(choice.lot.garden, sacks, choice.cost_within(sacks, spare.budget))
+      spare.spend(choice.lot.garden, sacks, choice.cost_up_to(sacks, spare.budget))
     }
   }
 
   spare
 }
 
-// The budget is divided first, since the whole cost may be too large to hold.
-pub fn Choice.cost_within(self, sacks: Count, budget: Money) -> Money {
-  claim result.units == min(@cents_for(sacks), budget.units)
+// What these sacks cost at the price limit, with brokerage, or `most` if that's less. It divides
+// `most` first, since the whole cost may be too large to hold.
+pub fn Choice.cost_up_to(self, sacks: Count, most: Money) -> Money {
+  claim result.units == min(@cents_for(sacks), most.units)
 
-  if @max_price.units > tea_within(budget, @rate).units / @lot.kg_per_sack / sacks { return budget }
+  if @max_price.units > tea_within(most, @rate).units / @lot.kg_per_sack / sacks { return most }
   tea = @max_price * @lot.kg_per_sack * sacks
   tea + brokerage_on(tea, @rate)
 }

@@ -32,7 +32,7 @@ type Party = alone(instruction: Size) | partners(split: Size)
 data Bid { price: Price, party: Party }
 
 // A bidder who is short of money stays in, at the highest price that the money covers.
-fn Bidder.top_price(self, lot: Lot) -> Price? {
+fn Bidder.bid_alone(self, lot: Lot) -> Price? {
   claim if result is some(price) { @can_buy(lot, lot.sacks, price.units) }
   claim every cents: Int {
     if cents >= 1 and @can_buy(lot, lot.sacks, cents) {
@@ -66,7 +66,7 @@ fn can_share(lot: Lot, bidders: [Bidder], partners: [Size], price: Price) -> Boo
 }
 
 // Nobody can take more pallets at a higher price, so a binary search finds the partners' limit.
-fn top_shared_price(lot: Lot, bidders: [Bidder], partners: [Size]) -> Price? {
+fn bid_together(lot: Lot, bidders: [Bidder], partners: [Size]) -> Price? {
   proved require every partner in partners { partner < bidders.size }
   claim every cents: Int {
     if cents >= 1 {
@@ -113,12 +113,12 @@ fn best_bid(lot: Lot, bidders: [Bidder], splits: [List<Size>]) -> Bid? {
 
   var best: Bid? = none
   for instruction, bidder in bidders {
-    price = bidder.top_price(lot) else continue
+    price = bidder.bid_alone(lot) else continue
     if beats(price, best) { best = Bid { price, party: :alone(instruction) } }
   }
 
   for split, partners in splits {
-    price = top_shared_price(lot, bidders, partners) else continue
+    price = bid_together(lot, bidders, partners) else continue
     if beats(price, best) { best = Bid { price, party: :partners(split) } }
   }
 

@@ -15,7 +15,7 @@ data Hand { order: Instruction, sacks: Int }
 
 fn Auctioneer.receipts(self) -> List<Purchase> { @sold.flat_map(sold => sold.purchases) }
 
-fn top_cents(order: Instruction, lot: Lot) -> Int {
+fn limit_cents(order: Instruction, lot: Lot) -> Int {
   var price = order.max_price
   for entry in order.garden_limits {
     if entry.garden == lot.garden and entry.max_price is some(most) { price = most }
@@ -82,7 +82,7 @@ fn Auctioneer.set_aside(self, order: Instruction, offered: Lot) -> List<Slip> {
       while sacks < lot.sacks and still_wants(order, slips, lot, sacks + 1) { sacks += 1 }
 
       rest = order.budget.units - slips.sum(slip => slip.cents)
-      cents = min(@bill(order, lot, sacks, top_cents(order, lot)).cost.units, rest)
+      cents = min(@bill(order, lot, sacks, limit_cents(order, lot)).cost.units, rest)
       if sacks > 0 { kept.push(Slip { garden: lot.garden, sacks, cents }) }
     }
 
@@ -100,7 +100,7 @@ fn Auctioneer.worst_case(self, buyer: Name, offered: Lot) -> Int {
     var dearest = 0
     for order in @papers.instructions {
       if order.buyer == buyer and order.first_choices.has(lot.number) {
-        dearest = max(dearest, @bill(order, lot, lot.sacks, top_cents(order, lot)).cost.units)
+        dearest = max(dearest, @bill(order, lot, lot.sacks, limit_cents(order, lot)).cost.units)
       }
     }
 
@@ -116,7 +116,7 @@ fn Auctioneer.all_set_aside(self, buyer: Name, offered: Lot) -> Int {
 }
 
 fn Auctioneer.would_take(self, order: Instruction, lot: Lot, sacks: Int, cents: Int) -> Bool {
-  if order.grade != lot.grade or cents > top_cents(order, lot) { return false }
+  if order.grade != lot.grade or cents > limit_cents(order, lot) { return false }
   if order.gardens is some(gardens) and not gardens.has(lot.garden) { return false }
   if order.lots is some(numbers) and not numbers.has(lot.number) { return false }
 

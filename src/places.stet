@@ -53,21 +53,39 @@ pub fn grade_mentions(papers: Papers) -> List<Mention> {
     + mentions_of(papers.instructions.map(each => each.grade), at => :instruction_grade(at))
 }
 
-// The catalog comes first, then every instruction's `gardens`, and then their `garden_limits`.
+// This order decides which of two spellings a refusal calls the first.
 pub fn garden_mentions(papers: Papers) -> List<Mention> {
   claim names_in(result) == gardens_in(papers) and has_all(papers, result)
 
-  var wanted = List<Mention>(), limited = List<Mention>()
-  for at, instruction in papers.instructions {
-    if instruction.gardens is some(gardens) {
-      wanted += mentions_of(gardens, entry => :wanted_garden(at, entry))
-    }
+  mentions_of(papers.lots.map(lot => lot.garden), at => :lot_garden(at))
+    + wanted_garden_mentions(papers)
+    + limited_garden_mentions(papers)
+}
 
-    with_limits = instruction.garden_limits.map(limit => limit.garden)
-    limited += mentions_of(with_limits, entry => :limited_garden(at, entry))
+fn wanted_garden_mentions(papers: Papers) -> List<Mention> {
+  claim names_in(result) == papers.instructions.flat_map(each => each.wanted_gardens())
+  claim has_all(papers, result)
+
+  var mentions = List<Mention>()
+  for at, instruction in papers.instructions {
+    gardens = instruction.gardens else continue
+    mentions += mentions_of(gardens, entry => :wanted_garden(at, entry))
   }
 
-  mentions_of(papers.lots.map(lot => lot.garden), at => :lot_garden(at)) + wanted + limited
+  mentions
+}
+
+fn limited_garden_mentions(papers: Papers) -> List<Mention> {
+  claim names_in(result) == papers.instructions.flat_map(each => each.limited_gardens())
+  claim has_all(papers, result)
+
+  var mentions = List<Mention>()
+  for at, instruction in papers.instructions {
+    gardens = instruction.garden_limits.map(limit => limit.garden)
+    mentions += mentions_of(gardens, entry => :limited_garden(at, entry))
+  }
+
+  mentions
 }
 
 pub spec fn grades_in(papers: Papers) -> [Name] {

@@ -274,6 +274,12 @@ pub fn sell(lot: Lot, bidders: [Bidder], splits: [List<Size>] = []) -> Verdict {
 
   prove is_top_bid(lot, bidders, splits, top.price.units)
   prove goes_to(lot, bidders, splits, top.party, top.price.units, sold)
+
+  // Each winner could pay the top bid for their share, and so any lower one.
+  prove every share in sold {
+    bidders[share.instruction].can_buy(lot, share.sacks, top.price.units)
+  }
+
   proof lone_bids_contest(lot, bidders, splits, sold, price.units + 1)
   :sold(price, sold)
 }

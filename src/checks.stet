@@ -60,6 +60,7 @@ type Catalog { by_number: Map<Count, Lot>, lots: ProofOnly<List<Lot>> }
 // to one that isn't in the catalog.
 fn Catalog.find_unwanted(self, instruction: Instruction, numbers: [Count]) -> Count? fails Mistake {
   claim (succeeds and result is none) == describes_all(instruction, @lots, numbers)
+  claim if fails { fails :unknown_lot(_, _) }
 
   for number in numbers {
     lot = @by_number.get(number) else fail :unknown_lot(instruction.id, number)

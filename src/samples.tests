@@ -1,5 +1,7 @@
 // Short ways to write papers in tests.
+import ./mistakes { Mistake }
 import ./paperwork { Buyer, Instruction, Lot, Papers, Split }
+import ./sale { Sale }
 import ./values { Count, Money, Name, Price, Rate }
 
 // A sack weighs 50 kg, so 40 sacks at $2.00 cost $4,000.
@@ -34,4 +36,9 @@ pub fn with_rate(take written: Papers, rate: Rate) -> Papers {
 pub fn with_spending_limit(take written: Papers, limit: Money) -> Papers {
   written.buyers[0].spending_limit = limit
   written
+}
+
+pub fn refusal(written: Papers) -> Mistake? {
+  _ = Sale.new(written) catch mistake { return mistake }
+  none
 }

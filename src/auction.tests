@@ -28,7 +28,7 @@ test "a lot that's too large is passed over for a later one that fits" {
 }
 
 test "only the gardens that were asked for get a bid" {
-  lots = [lot(1), Lot { ..lot(2), garden: "Milima" }]
+  lots = [lot(1), milima(2)]
   choosy = Instruction { ..order("A1", 3.00), gardens: ["Gitugi", "Milima"] }
   expect story(papers(lots, [choosy])) == "no bid, 2.00 A1:40"
 }
@@ -41,11 +41,9 @@ test "what's spent on one lot lowers the bid for the next" {
 }
 
 test "a buyer's spending limit covers all of their instructions" {
-  var written = papers([lot(1), lot(2)], [order("A1", 3.00), order("A2", 3.00)])
-  written.buyers[0].spending_limit = 8000
-  expect story(written) == "2.00 A1:40, 2.00 A2:40"
-  written.buyers[0].spending_limit = 7999.99
-  expect story(written) == "2.00 A1:40, only 1.99"
+  written = papers([lot(1), lot(2)], [order("A1", 3.00), order("A2", 3.00)])
+  expect story(with_spending_limit(written, 8000)) == "2.00 A1:40, 2.00 A2:40"
+  expect story(with_spending_limit(written, 7999.99)) == "2.00 A1:40, only 1.99"
 }
 
 test "lots sell in the catalog's order, whatever their numbers" {
@@ -88,11 +86,7 @@ test "one partner's money never pays for another's pallet" {
 }
 
 test "a split carries on without a partner who is filled" {
-  orders = [
-    order("A1", 3.00, sacks: 20),
-    order("B1", 3.00, sacks: 60),
-    order("C1", 3.00, sacks: 40),
-  ]
+  orders = [order("A1", 3.00, sacks: 20), order("B1", 3.00, sacks: 60), order("C1", 3.00)]
 
   // B1 and C1 could have taken the first lot without A1 too, so that's a tie.
   expect story(papers([lot(1, 80), lot(2)], orders, [["A1", "B1", "C1"]]))
@@ -111,10 +105,10 @@ test "a split that needs the winner doesn't raise the price" {
 
 test "partners who get no pallet are rivals" {
   orders = [
-    order("A1", 3.00, 20),
-    order("B1", 3.00, 20),
-    order("C1", 2.60, 20),
-    order("D1", 2.50, 20),
+    order("A1", 3.00, sacks: 20),
+    order("B1", 3.00, sacks: 20),
+    order("C1", 2.60, sacks: 20),
+    order("D1", 2.50, sacks: 20),
   ]
   expect story(papers([lot(1)], orders, [["D1", "C1", "B1", "A1"]])) == "2.61 B1:20 A1:20"
 }
@@ -143,11 +137,7 @@ test "a buyer who ties with themselves wins on the earlier instruction, at the r
 }
 
 test "a winner's split with someone else sets the price" {
-  orders = [
-    order("A", 3.50, 20, 20_000),
-    order("B", 3.20, 20, 20_000),
-    order("C", 3.10, 20, 20_000),
-  ]
+  orders = [order("A", 3.50, sacks: 20), order("B", 3.20, sacks: 20), order("C", 3.10, sacks: 20)]
   expect story(papers([lot(1)], orders, [["A", "B"], ["A", "C"]])) == "3.11 A:20 B:20"
   expect story(papers([lot(1)], orders, [["B", "A"], ["A", "C"]])) == "3.11 B:20 A:20"
 }
@@ -159,39 +149,34 @@ test "rivals can't get a lot at its reserve by filing a split" {
 }
 
 test "the winning split sets the price if it can do without one of the winners" {
-  pair: List<Instruction> = [order("A", 3.00, 20, 20_000), order("B", 3.00, 20, 20_000)]
+  pair: List<Instruction> = [order("A", 3.00, sacks: 20), order("B", 3.00, sacks: 20)]
   expect story(papers([lot(1)], pair, [["A", "B"]])) == "2.00 A:20 B:20"
 
   (limit, expected): (Price, Str) = each((3.00, "3.00 A:20 B:20"), (2.50, "2.51 A:20 B:20"))
-  orders = pair + [order("C", limit, 20, 20_000)]
+  orders = pair + [order("C", limit, sacks: 20)]
   expect story(papers([lot(1)], orders, [["A", "B", "C"]])) == expected
 }
 
 test "a split that needs another of a lone winner's instructions doesn't raise the price" {
-  orders = [
-    order("A1", 3.50, 40, 20_000),
-    order("A2", 3.40, 40, 20_000),
-    order("C", 3.10, 20, 20_000),
-  ]
+  orders = [order("A1", 3.50), order("A2", 3.40), order("C", 3.10, sacks: 20)]
   expect story(papers([lot(1)], orders, [["A2", "C"]])) == "2.00 A1:40"
 }
 
 test "the winners' other instructions only set the price if one buyer can do without the other" {
   (sacks, expected): (Count, Str) = each((20, "2.00 A1:20 B1:20"), (40, "3.21 A1:20 B1:20"))
   orders = [
-    order("A1", 3.50, 20, 20_000),
-    order("B1", 3.50, 20, 20_000),
-    order("A2", 3.20, sacks, 20_000),
-    order("B2", 3.20, 20, 20_000),
+    order("A1", 3.50, sacks: 20),
+    order("B1", 3.50, sacks: 20),
+    order("A2", 3.20, sacks: sacks),
+    order("B2", 3.20, sacks: 20),
   ]
   expect story(papers([lot(1)], orders, [["A1", "B1"], ["A2", "B2"]])) == expected
 }
 
 test "a partner's bid alone is made with what the earlier lots left of their spending limit" {
   orders = [order("A", 4.00, sacks: 60), Instruction { ..order("B", 4.00, sacks: 20), lots: [2] }]
-  var written = papers([lot(1, 20), lot(2)], orders, [["A", "B"]])
-  written.buyers[0].spending_limit = 7000
-  expect story(written) == "2.00 A:20, 2.51 A:20 B:20"
+  written = papers([lot(1, 20), lot(2)], orders, [["A", "B"]])
+  expect story(with_spending_limit(written, 7000)) == "2.00 A:20, 2.51 A:20 B:20"
 }
 
 test "a lot's price replaces the instruction's, whether it's lower or higher" {
@@ -200,8 +185,8 @@ test "a lot's price replaces the instruction's, whether it's lower or higher" {
     LotPrice { lot: 1, max_price: 1.80 },
   ]
   orders = [
-    Instruction { ..order("A", 3.00, 120), lot_prices },
-    Instruction { ..order("B", 3.20, 80), lots: [2, 3] },
+    Instruction { ..order("A", 3.00, sacks: 120), lot_prices },
+    Instruction { ..order("B", 3.20, sacks: 80), lots: [2, 3] },
   ]
   expect story(papers([lot(1), lot(2), lot(3)], orders)) == "only 1.80, 3.21 A:40, 3.01 B:40"
 }
@@ -209,12 +194,12 @@ test "a lot's price replaces the instruction's, whether it's lower or higher" {
 test "a lot's price comes before its garden's, and that before the instruction's own" {
   orders = [
     Instruction {
-      ..order("A", 3.00, 120, 20_000),
+      ..order("A", 3.00, sacks: 120),
       garden_limits: [GardenLimit { garden: "Milima", max_price: 2.40 }],
       lot_prices: [LotPrice { lot: 2, max_price: 3.40 }],
     },
-    Instruction { ..order("B", 3.20, 40, 20_000), lots: [2] },
-    order("C", 2.70, 80, 20_000),
+    Instruction { ..order("B", 3.20), lots: [2] },
+    order("C", 2.70, sacks: 80),
   ]
   expect story(papers([milima(1), milima(2), lot(3)], orders)) == "2.41 C:40, 3.21 A:40, 2.71 A:40"
 }
@@ -225,39 +210,45 @@ fn waiting(
   sacks: Count = 40,
   budget: Money = 20_000,
 ) -> Instruction {
-  Instruction { ..order(id, 3.00, sacks, budget), first_choices }
+  Instruction { ..order(id, 3.00, sacks: sacks, budget: budget), first_choices }
 }
 
 test "sacks and lots are kept for a first choice, until it has passed" {
-  patient = each(waiting("A", [2]), Instruction { ..waiting("A", [2], 120), max_lots: 1 })
-  early = Instruction { ..order("B", 2.50, 40, 20_000), lots: [1] }
-  rival = Instruction { ..order("C", 3.50, 40, 20_000), lots: [2] }
+  patient = each(waiting("A", [2]), Instruction { ..waiting("A", [2], sacks: 120), max_lots: 1 })
+  early = Instruction { ..order("B", 2.50), lots: [1] }
+  rival = Instruction { ..order("C", 3.50), lots: [2] }
   lots = [lot(1), lot(2), lot(3)]
   expect story(papers(lots, [patient, early])) == "2.00 B:40, 2.00 A:40, no bid"
   expect story(papers(lots, [patient, early, rival])) == "2.00 B:40, 3.01 C:40, 2.00 A:40"
 }
 
 test "an earlier lot is bought with spare money, or as another first choice" {
-  patient = each(waiting("A", [2], 80, 10_000), waiting("A", [2, 1], 80, 9000))
+  patient = each(
+    waiting("A", [2], sacks: 80, budget: 10_000),
+    waiting("A", [2, 1], sacks: 80, budget: 9000),
+  )
   expect story(papers([lot(1), lot(2)], [patient])) == "2.00 A:40, 2.00 A:40"
 }
 
 test "sacks that are set aside count against their garden's cap" {
   garden_limits: List<GardenLimit> = [GardenLimit { garden: "Kangaita", max_sacks: 60 }]
-  orders = [Instruction { ..waiting("A", [7], 120), garden_limits }, order("B", 3.00, 20, 20_000)]
+  orders = [
+    Instruction { ..waiting("A", [7], sacks: 120), garden_limits },
+    order("B", 3.00, sacks: 20),
+  ]
   expect story(papers([lot(9), milima(8), lot(7)], orders, [["A", "B"]]))
     == "2.00 A:20 B:20, 2.00 A:40, 2.00 A:40"
 }
 
 test "a choice that its garden's cap leaves no sacks for doesn't keep a lot" {
   garden_limits: List<GardenLimit> = [GardenLimit { garden: "Kangaita", max_sacks: 40 }]
-  patient = Instruction { ..waiting("A", [2, 3], 120), garden_limits, max_lots: 2 }
+  patient = Instruction { ..waiting("A", [2, 3], sacks: 120), garden_limits, max_lots: 2 }
   expect story(papers([milima(1), lot(2), lot(3)], [patient])) == "2.00 A:40, 2.00 A:40, no bid"
 }
 
 test "choices set aside in the catalog's order, each at its own price limit" {
   lot_prices: List<LotPrice> = [LotPrice { lot: 3, max_price: 3.50 }]
-  var patient = Instruction { ..waiting("A", [2, 3], 80, 9000), lot_prices }
+  var patient = Instruction { ..waiting("A", [2, 3], sacks: 80, budget: 9000), lot_prices }
   lots = [milima(1), lot(3), lot(2)]
   expect story(papers(lots, [patient])) == "no bid, 2.00 A:40, 2.00 A:40"
 
@@ -289,13 +280,12 @@ test "money that one instruction sets aside comes off the spending limit for the
     ([1], 20_000, "2.81 A1:40, 2.00 A2:40"),
   )
   orders = [
-    Instruction { ..waiting("A1", first_choices), grade: "BP1" },
-    waiting("A2", [2], 40, budget),
-    Instruction { ..order("B", 2.80, 40, 20_000), grade: "BP1" },
+    Instruction { ..order("A1", 3.00), grade: "BP1", first_choices },
+    waiting("A2", [2], budget: budget),
+    Instruction { ..order("B", 2.80), grade: "BP1" },
   ]
-  var written = papers([Lot { ..lot(1), grade: "BP1" }, lot(2)], orders)
-  written.buyers[0].spending_limit = 11_000
-  expect story(written) == expected
+  written = papers([Lot { ..lot(1), grade: "BP1" }, lot(2)], orders)
+  expect story(with_spending_limit(written, 11_000)) == expected
 }
 
 test "one first choice may use the part of a spending limit that's set aside for another" {
@@ -310,36 +300,34 @@ test "one first choice may use the part of a spending limit that's set aside for
 test "a buyer may set aside more than their spending limit, however much that adds up to" {
   fortune = Usd.units(Int.max_value())
   orders = ["A1", "A2", "A3"].map(id => Instruction {
-    ..waiting(id, [2], 40, fortune),
+    ..waiting(id, [2], budget: fortune),
     max_price: fortune,
   })
 
-  var written = papers([lot(1), lot(2)], orders + [order("A4", 3.00)])
-  written.buyers[0].spending_limit = 4000
-  expect story(written) == "no bid, 2.00 A1:40"
+  written = papers([lot(1), lot(2)], orders + [order("A4", 3.00)])
+  expect story(with_spending_limit(written, 4000)) == "no bid, 2.00 A1:40"
 }
 
 test "a budget has to cover the brokerage too" {
   (budget, expected): (Money, Str) = each((4020, "2.00 A:40"), (4019.99, "only 1.99"))
-  expect story(with_rate(papers([lot(1)], [order("A", 3.00, 40, budget)]), 0.5)) == expected
+  expect story(with_rate(papers([lot(1)], [order("A", 3.00, budget: budget)]), 0.5)) == expected
 }
 
 test "a spending limit has to cover the brokerage on every purchase" {
   (limit, expected): (Money, Str) =
     each((8040, "2.00 A1:40, 2.00 A2:40"), (8039.99, "2.00 A1:40, only 1.99"))
-  var written = with_rate(papers([lot(1), lot(2)], [order("A1", 3.00), order("A2", 3.00)]), 0.5)
-  written.buyers[0].spending_limit = limit
-  expect story(written) == expected
+  written = with_rate(papers([lot(1), lot(2)], [order("A1", 3.00), order("A2", 3.00)]), 0.5)
+  expect story(with_spending_limit(written, limit)) == expected
 }
 
 test "a rival's bid only sets the price as far as they could pay its brokerage" {
-  orders = [order("A", 3.00, 40, 5500), order("B", 2.60)]
+  orders = [order("A", 3.00, budget: 5500), order("B", 2.60)]
   expect story(papers([lot(1)], orders)) == "2.61 A:40"
   expect story(with_rate(papers([lot(1)], orders), 10)) == "2.51 B:40"
 }
 
 test "a partner is only dealt the pallets whose brokerage they can pay" {
-  orders = [order("A", 2.00, 40, 4000), order("B", 2.00, 40)]
+  orders = [order("A", 2.00, budget: 4000), order("B", 2.00)]
   written = papers([lot(1, 60)], orders, [["A", "B"]])
   expect story(written) == "2.00 A:40 B:20"
   expect story(with_rate(written, 0.01)) == "2.00 A:20 B:40"
@@ -349,7 +337,10 @@ test "money is set aside for a first choice's brokerage too" {
   // Lot 2 may cost $6,600, and lot 1 costs $4,400 at its reserve.
   (budget, expected): (Money, Str) =
     each((11_000, "2.00 A:40, 3.00 A:40"), (10_999.99, "only 1.99, 3.00 A:40"))
-  orders = [waiting("A", [2], 80, budget), Instruction { ..order("B", 2.99), lots: [2] }]
+  orders = [
+    waiting("A", [2], sacks: 80, budget: budget),
+    Instruction { ..order("B", 2.99), lots: [2] },
+  ]
   expect story(with_rate(papers([lot(1), lot(2)], orders), 10)) == expected
 }
 
@@ -357,15 +348,18 @@ test "brokerage that's set aside comes off the spending limit for the buyer's ot
   (limit, expected): (Money, Str) =
     each((11_000, "2.00 A1:40, 2.00 A2:40"), (10_999.99, "only 1.99, 2.00 A2:40"))
   orders = [Instruction { ..order("A1", 2.00), lots: [1] }, waiting("A2", [2])]
-  var written = with_rate(papers([lot(1), lot(2)], orders), 10)
-  written.buyers[0].spending_limit = limit
-  expect story(written) == expected
+  written = with_rate(papers([lot(1), lot(2)], orders), 10)
+  expect story(with_spending_limit(written, limit)) == expected
 }
 
 test "a choice whose brokerage makes its cost too large to hold sets aside the whole budget" {
   fortune = Usd.units(Int.max_value())
   lots = [lot(1), Lot { ..lot(2, 1), kg_per_sack: 1 }]
-  patient = Instruction { ..waiting("A", [2], 41, fortune), max_price: fortune - 10_000 }
+  patient = Instruction {
+    ..waiting("A", [2], sacks: 41, budget: fortune),
+    max_price: fortune - 10_000,
+  }
+
   expect story(papers(lots, [patient])) == "2.00 A:40, 2.00 A:1"
   expect story(with_rate(papers(lots, [patient]), 0.01)) == "no bid, 2.00 A:1"
 }
@@ -374,13 +368,11 @@ test "a choice whose brokerage makes its cost too large to hold sets aside the w
 fn both_waiting(limit: Money, numbers: [Count] = [2], sacks: Count = 40) -> Papers {
   lots = [Lot { ..lot(1), grade: "BP1" }] + numbers.map(number => lot(number))
   orders = [
-    Instruction { ..waiting("A1", []), grade: "BP1" },
-    waiting("A2", numbers, sacks),
-    waiting("A3", numbers, sacks),
+    Instruction { ..order("A1", 3.00), grade: "BP1" },
+    waiting("A2", numbers, sacks: sacks),
+    waiting("A3", numbers, sacks: sacks),
   ]
-  var written = papers(lots, orders)
-  written.buyers[0].spending_limit = limit
-  written
+  with_spending_limit(papers(lots, orders), limit)
 }
 
 test "a lot that two instructions wait for comes off the spending limit once" {
@@ -400,7 +392,7 @@ test "it comes off at the highest price limit of those that wait for it, with br
 test "a price limit counts even with nothing left, but only from the buyer's own that wait" {
   (dearer, expected): (Instruction, Str) = each(
     (waiting("A4", [2], budget: 0), "only 1.50, 2.00 A2:40"),
-    (waiting("A4", [], budget: 0), "2.00 A1:40, 2.00 A2:40"),
+    (order("A4", 3.00, budget: 0), "2.00 A1:40, 2.00 A2:40"),
     (waiting("B", [2], budget: 0), "2.00 A1:40, 2.00 A2:40"),
   )
   var written = both_waiting(10_000)

@@ -11,13 +11,9 @@ pub fn lot(number: Count, sacks: Count = 40, reserve: Price = 2.00) -> Lot {
 
 pub fn milima(number: Count) -> Lot { Lot { ..lot(number), garden: "Milima" } }
 
-// The buyer is the id's first letter, so A1 and A2 are both from A.
-pub fn order(
-  id: Name,
-  max_price: Price,
-  sacks: Count = 40,
-  budget: Money = 1_000_000,
-) -> Instruction {
+// The buyer is the id's first letter, so A1 and A2 are both from A. The budget covers 120 sacks at
+// $3.00, so a test only gives one that limits a bid or shows in its results.
+pub fn order(id: Name, max_price: Price, sacks: Count = 40, budget: Money = 20_000) -> Instruction {
   Instruction { id, buyer: id.first_bytes(1), grade: "PF1", sacks, max_price, budget }
 }
 

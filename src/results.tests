@@ -88,7 +88,7 @@ test "a garden's cap covers the whole sale, and may leave room for a share" {
   lots = [lot(1), lot(2), milima(3)]
   garden_limits: List<GardenLimit> = [GardenLimit { garden: "Kangaita", max_sacks: 70 }]
   orders = [
-    Instruction { ..order("A", 3.00, sacks: 120), garden_limits },
+    Instruction { ..order("A", 3.00, sacks: 120, budget: 20_000), garden_limits },
     order("B", 3.00, sacks: 20),
   ]
   first = Sold { lot: lots[0], price: 2.00, purchases: [bought("A", 40, 4000)] }

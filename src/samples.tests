@@ -1,4 +1,5 @@
-// Short ways to write papers in tests.
+// Short ways to write papers in tests, and to see what becomes of them.
+import ./auction
 import ./mistakes { Mistake }
 import ./paperwork { Buyer, Instruction, Lot, Papers, Split }
 import ./sale { Sale }
@@ -15,6 +16,16 @@ pub fn milima(number: Count) -> Lot { Lot { ..lot(number), garden: "Milima" } }
 // $3.00, so a test only gives one that limits a bid or shows in its results.
 pub fn order(id: Name, max_price: Price, sacks: Count = 40, budget: Money = 20_000) -> Instruction {
   Instruction { id, buyer: id.first_bytes(1), grade: "PF1", sacks, max_price, budget }
+}
+
+// An order at up to $3.00 that waits for these lots.
+pub fn waiting(
+  id: Name,
+  first_choices: [Count],
+  sacks: Count = 40,
+  budget: Money = 20_000,
+) -> Instruction {
+  Instruction { ..order(id, 3.00, sacks: sacks, budget: budget), first_choices }
 }
 
 // The buyers are A to D, and have no spending limits.
@@ -37,4 +48,18 @@ pub fn with_spending_limit(take written: Papers, limit: Money) -> Papers {
 pub fn refusal(written: Papers) -> Mistake? {
   _ = Sale.new(written) catch mistake { return mistake }
   none
+}
+
+// Describes how each lot ended, as in "2.51 A1:40, no bid".
+pub fn story(written: Papers) -> Text {
+  lines = auction.run(Sale.new(written)).verdicts.map(verdict => match verdict {
+    :sold(price, shares) => {
+      parts = shares.map(share => "{written.instructions[share.instruction].id}:{share.sacks}")
+      "{price} {parts.join(" ")}"
+    }
+    :below_reserve(bid) => "only {bid}"
+    :no_bid => "no bid"
+  })
+
+  lines.join(", ")
 }

@@ -39,7 +39,7 @@ Baraka wins lot 101 at a cent over Nile's $2.95. Its budget then stretches to on
 
 `--json` prints the results as JSON, and `-` in place of the file reads standard input.
 
-The exit code is 1 for a mistake in the sale, 2 for a wrong option or an unreadable file, and 3 if the results or the help couldn't be written. If their reader stops early, as `head` does, it exits quietly with 141.
+The exit code is 0 if all went well, 1 for a mistake in the sale, 2 for a wrong option or an unreadable file, and 3 if the results or the help couldn't be written. If the output goes to a program that stops reading early, as `head` does, the command exits quietly with 141.
 
 ## Writing a sale
 A sale is one JSON object, as in [examples/sale.json](examples/sale.json). Money is in dollars, prices are for a kilogram, and weights are whole kilograms.
@@ -48,7 +48,7 @@ A sale is one JSON object, as in [examples/sale.json](examples/sale.json). Money
 |-|-|-|
 | `lots` | `number`, `garden`, `grade`, `sacks`, `kg_per_sack`, `reserve` | `sacks_per_pallet`, which is otherwise 20 |
 | `buyers` | `name` | `spending_limit`, over all their instructions, and `brokerage` |
-| `instructions`, in order of arrival | `id`, `buyer`, `grade`, `sacks`, `max_price`, `budget` | `gardens` and `lots`, to buy only from those, `max_lots`, and `garden_limits`, `lot_prices` and `first_choices` |
+| `instructions`, in order of arrival | `id`, `buyer`, `grade`, `sacks`, `max_price`, `budget` | `gardens` and `lots`, to buy only from those, `max_lots`, `garden_limits`, `lot_prices` and `first_choices` |
 | `splits`, which may be left out | a list of two or more instruction ids, from different buyers and for one grade | |
 
 An instruction may be only partly filled, and is listed as unfilled whenever it's short of sacks. It stops bidding once it has `max_lots` lots, so for "lot 101 or 102, but not both", write `"lots": [101, 102], "max_lots": 1`.
@@ -74,7 +74,9 @@ Each purchase is charged that percentage of its weight times its price, to the n
 If the buyer has a rate, even 0, the purchase also gives the amount as `brokerage`. The table of sold lots has a "Brokerage" column before "Cost" only when some purchase does.
 
 ### Mistakes and warnings
-A sale with a mistake in it, such as a repeated lot number or an unlisted buyer, is refused with a message that names the mistake. Each grade, garden, buyer and id has to be spelled one way. A sale with [two spellings of a name](#which-spellings-are-one-name) is refused, with a place where each is written, counting from 0.
+A sale with a mistake in it, such as a repeated lot number or an unlisted buyer, is refused with a message that names the mistake.
+
+Each grade, garden, buyer and id has to be spelled one way. A sale with [two spellings of a name](#which-spellings-are-one-name) is refused, with a place where each is written, counting from 0.
 
     teabids: "Kap-Set" is also spelled "KAP–SET", at lots[0].garden and instructions[2].gardens[1]
 
